@@ -1,0 +1,3 @@
+# Visits Across Devices
+
+`visits` stitches page views into visitor sessions. SPEC.md has the brief.

@@ -1,0 +1,40 @@
+// The input: page views, sign-ins and sign-outs, with one JSON object on each line.
+import json { Json }
+import time { max_millis, min_millis }
+
+// A cookie or an account. An empty one would make strangers into one person, and so could U+FFFD,
+// which stands for any character that was damaged.
+pub type Id = Text
+  where not it.is_empty() and not it.contains("\u{fffd}"), "can't be empty or damaged"
+
+// An offset can push a time out of the years that a report can print.
+pub type Time = Moment where min_millis <= it.ms() <= max_millis, "must be in the years 0 to 9999"
+
+pub data View { cookie: Id, time: Time, page: Text }
+View is Ordered, Json
+
+// A sign-in or a sign-out. The order of the fields puts a sign-out before a sign-in at the same
+// instant, which is how a switch of accounts looks in a log of whole seconds.
+pub data Sign { cookie: Id, time: Time, is_in: Bool, account: Id }
+Sign is Ordered
+
+// Nothing here records which line an event came from, so nothing later can depend on that.
+pub data Events { views: List<View> = [], signs: List<Sign> = [] }
+
+type Line = view(View) | sign_in(SignLine) | sign_out(SignLine)
+data SignLine { cookie: Id, time: Time, account: Id }
+Line is Json { tag = :member("type") }
+
+fn SignLine.sign(take self, is_in: Bool) -> Sign {
+  Sign { cookie: @cookie, time: @time, is_in, account: @account }
+}
+
+// Adds the event on a line, unless the line is blank.
+pub fn Events.add_line(edit self, line: [u8]) {
+  if line.trim().is_empty() { return }
+  match json.decode<Line>(line) {
+    :view(view) => @views.push(view)
+    :sign_in(fields) => @signs.push(fields.sign(is_in: true))
+    :sign_out(fields) => @signs.push(fields.sign(is_in: false))
+  }
+}

@@ -1,0 +1,50 @@
+fn parsed(line: Str) -> Events {
+  var events = Events {}
+  events.add_line(line)
+  events
+}
+
+const one_minute = Moment.from_seconds(60)
+
+test "a view is read in any time zone, and other fields are ignored" {
+  line = `{"time":"1970-01-01T02:01:00+02:00","cookie":"c","page":"/","type":"view","ip":"x"}`
+  expect parsed(line) == Events { views: [View { cookie: "c", time: one_minute, page: "/" }] }
+}
+
+test "sign-ins and sign-outs are read" {
+  (kind, is_in) = each(("sign_in", true), ("sign_out", false))
+  line = `{"type":"KIND","time":"1970-01-01T00:01:00Z","cookie":"c","account":"ann"}`
+  expect parsed(line.replace("KIND", kind))
+    == Events { signs: [Sign { cookie: "c", time: one_minute, is_in, account: "ann" }] }
+}
+
+expect parsed(" \t") == Events {}
+
+test "a line that's wrong is refused, with the field at fault" {
+  good = `{"type":"sign_in","time":"2027-01-04T09:00:00Z","cookie":"c1","account":"ann"}`
+  (part, replacement, path) = each(
+    ("sign_in", "click", "type"),
+    ("00Z", "00", "time"),
+    ("01-04", "02-30", "time"),
+    ("2027-01-04T09:00:00Z", "9999-12-31T23:59:59-01:00", "time"),
+    ("c1", "", "cookie"),
+    ("ann", "", "account"),
+    ("ann", `ann\ud800`, "account"),
+    ("account", "user", "account"),
+    ("sign_in", "view", "page"),
+  )
+  expect parsed(good.replace(part, replacement)) fails json.Error { path: found, .. }
+    and found == path
+}
+
+test "a damaged line adds one event, or fails and adds none" (position: u8, byte: u8) {
+  var line = copy `{"type":"view","time":"2027-01-04T09:00:00Z","cookie":"c1","page":"/"}`.bytes
+  line[Int(position) % line.size] = byte
+  var events = Events {}
+  events.add_line(line) catch _ {
+    expect events == Events {}
+    return
+  }
+
+  expect events.views.size == 1
+}

@@ -1,0 +1,52 @@
+// The command: reads the logs, and reports on them. No other module uses a port.
+import cli
+import io
+import json
+import system
+import ./events { Events }
+
+// Stitches page views into visitor sessions. Reads JSON Lines from each FILE, or standard input.
+data Options { files: List<cli.File> }
+
+Options is cli.Cli { files as "FILE" }
+
+type Failure = invalid_line(Text) | read_failed(Text)
+
+// Adds the events in a file, or in standard input if there's none.
+fn read_into(edit log: Events, file: cli.File?) {
+  var line_number = 0
+  io.reader_or_stdin(file?.path()).each_line(line => {
+    line_number += 1
+    log.add_line(line)
+  }) catch e {
+    name = file?.text() else "standard input"
+    match e {
+      json.Error(problem) => fail Failure.invalid_line("{name}, line {line_number}: {problem}")
+      io.Error(problem) => fail Failure.read_failed("{problem}")
+    }
+  }
+}
+
+fn read_events(files: [cli.File]) -> Events {
+  var log = Events {}
+  if files.is_empty() { read_into(edit log, none) }
+  for file in files { read_into(edit log, file) }
+  log
+}
+
+fn report_error(exit_code: u8, message: Str) -> u8 {
+  io.report(exit_code, "visits: {system.unquoted_line(message)}")
+}
+
+fn main() -> u8 {
+  options = cli.read<Options>("visits") catch e { return cli.report(e) }
+  log = read_events(options.files) catch failure {
+    return match failure {
+      :invalid_line(message) => report_error(1, message)
+      :read_failed(message) => report_error(2, message)
+    }
+  }
+
+  Console.print(log.views.size.with_noun("page view", "page views"))
+  0
+}

@@ -1,0 +1,40 @@
+// These tests run the real main on a simulated machine.
+import server/scenarios { CommandResult, run_command }
+
+const laptop = """
+  \{"type":"view","time":"2027-01-04T09:00:00Z","cookie":"laptop","page":"/"}
+  \{"type":"sign_in","time":"2027-01-04T09:01:00Z","cookie":"laptop","account":"ann"}
+  \{"type":"view","time":"2027-01-04T09:02:00Z","cookie":"laptop","page":"/cart"}
+  """
+
+const phone = """
+  \{"type":"sign_in","time":"2027-01-04T09:10:00Z","cookie":"phone","account":"ann"}
+  \{"type":"view","time":"2027-01-04T09:12:30Z","cookie":"phone","page":"/paid"}
+  """
+
+fn with_tool(scene: fn()) {
+  files = [("laptop", laptop), ("phone", phone), ("bad", "\n\{\"type\":\"view\"}\n")]
+  scenarios.run(main, autostart: false, files: files.map(x => (x.0, x.1.bytes)), scene)
+}
+
+test "several files are read as one log, and so is standard input" with scenarios {
+  with_tool(() => {
+    expected = CommandResult { stdout: "3 page views\n" }
+    expect run_command("laptop phone") == expected
+    expect run_command("", input: "{phone}\r\n\r\n{laptop}\n") == expected
+  })
+}
+
+test "an invalid line stops the run, and is named" with scenarios {
+  with_tool(() => {
+    expect run_command("laptop bad")
+      == CommandResult { exit_code: 1, stderr: "visits: bad, line 2: \"cookie\": is needed\n" }
+  })
+}
+
+test "a missing file stops the run" with scenarios {
+  with_tool(() => {
+    expect run_command("laptop x")
+      == CommandResult { exit_code: 2, stderr: "visits: \"x\": no such file or folder\n" }
+  })
+}
