@@ -13,6 +13,9 @@ pub type Time = Moment where min_millis <= it.ms() <= max_millis, "must be in th
 pub data View { cookie: Id, time: Time, page: Text }
 View is Ordered, Json
 
+// The order of a report. Views at the same instant go by cookie, and then by page.
+pub fn View.time_order(self) -> (Moment, Str, Str) { (@time, @cookie, @page) }
+
 // A sign-in or a sign-out. The order of the fields puts a sign-out before a sign-in at the same
 // instant, which is how a switch of accounts looks in a log of whole seconds.
 pub data Sign { cookie: Id, time: Time, is_in: Bool, account: Id }

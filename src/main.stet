@@ -4,9 +4,15 @@ import io
 import json
 import system
 import ./events { Events }
+import ./pauses { Pause }
+import ./sessions
+import ./text_report
 
 // Stitches page views into visitor sessions. Reads JSON Lines from each FILE, or standard input.
-data Options { files: List<cli.File> }
+data Options {
+  files: List<cli.File>,
+  pause: Pause = 30m,  // a gap this long ends a session
+}
 
 Options is cli.Cli { files as "FILE" }
 
@@ -47,6 +53,10 @@ fn main() -> u8 {
     }
   }
 
-  Console.print(log.views.size.with_noun("page view", "page views"))
+  found = sessions.cut(log.views, options.pause)
+  io.with_stdout(add => text_report.write(found, add)) catch e {
+    return report_error(3, "the output is incomplete: {e}")
+  }
+
   0
 }

@@ -12,6 +12,21 @@ const phone = """
   \{"type":"view","time":"2027-01-04T09:12:30Z","cookie":"phone","page":"/paid"}
   """
 
+const report = """
+  Session 1: cookie laptop
+    2027-01-04T09:00:00Z for 2m0s, 2 page views
+    entry /
+    exit  /cart
+
+  Session 2: cookie phone
+    2027-01-04T09:12:30Z for 0s, 1 page view
+    entry /paid
+    exit  /paid
+
+  3 page views in 2 sessions
+
+  """
+
 fn with_tool(scene: fn()) {
   files = [("laptop", laptop), ("phone", phone), ("bad", "\n\{\"type\":\"view\"}\n")]
   scenarios.run(main, autostart: false, files: files.map(x => (x.0, x.1.bytes)), scene)
@@ -19,7 +34,7 @@ fn with_tool(scene: fn()) {
 
 test "several files are read as one log, and so is standard input" with scenarios {
   with_tool(() => {
-    expected = CommandResult { stdout: "3 page views\n" }
+    expected = CommandResult { stdout: report }
     expect run_command("laptop phone") == expected
     expect run_command("", input: "{phone}\r\n\r\n{laptop}\n") == expected
   })
@@ -36,5 +51,29 @@ test "a missing file stops the run" with scenarios {
   with_tool(() => {
     expect run_command("laptop x")
       == CommandResult { exit_code: 2, stderr: "visits: \"x\": no such file or folder\n" }
+  })
+}
+
+test "--pause sets the gap that ends a session" with scenarios {
+  with_tool(() => {
+    expect run_command("laptop --pause 2m").stdout.ends_with("2 page views in 2 sessions\n")
+    expect run_command("laptop --pause 0s").exit_code == 2
+  })
+}
+
+test "an empty log has no sessions" with scenarios {
+  with_tool(() => {
+    expect run_command("") == CommandResult { stdout: "0 page views in 0 sessions\n" }
+  })
+}
+
+test "a page's name can't control the terminal" with scenarios {
+  line = `{"type":"view","time":"2027-01-04T09:00:00.25Z","cookie":"c\n","page":"/\u001b[2J"}`
+  with_tool(() => {
+    expect run_command("", input: line).stdout.starts_with("""
+      Session 1: cookie c\u{fffd}
+        2027-01-04T09:00:00.25Z for 0s, 1 page view
+        entry /\u{fffd}[2J
+      """)
   })
 }
