@@ -1,0 +1,97 @@
+// Works out who held a cookie when each page was viewed.
+import ./events { Id, Sign, View }
+import ./pauses { Pause, Sittings }
+
+// Why a view is joined to an account. A report ends each phrase with the time of the evidence.
+pub table JoinReason | phrase: Str {
+  signed_in          | "signed in since"
+  before_sign_in     | "same sitting as the later sign-in at"
+  before_sign_out    | "same sitting as the later sign-out at"
+}
+
+// Why a view stays anonymous.
+pub table Doubt | phrase: Str {
+  no_sign_in    | "nobody signed in"
+  contested     | "two accounts could claim it"
+}
+
+pub type Holder = known(reason: JoinReason, evidence: Sign) | unknown(doubt: Doubt)
+
+// `turn` counts the cookie's sign-ins and sign-outs so far.
+pub data HeldView { view: View, holder: Holder, turn: Size }
+
+// Whose activity a view is part of. Strangers in different turns may be different people.
+pub type Visitor = account(Id) | stranger(cookie: Id, turn: Size)
+
+pub fn HeldView.visitor(self) -> Visitor {
+  match @holder {
+    :known(_, evidence) => :account(evidence.account)
+    :unknown(_) => :stranger(@view.cookie, @turn)
+  }
+}
+
+// What's known about one cookie. Its signs are in order, with no repeats.
+type History { signs: List<Sign>, sittings: Sittings }
+
+fn History.new(views: [View], take signs: List<Sign>, pause: Pause) -> History {
+  signs.sort()
+  signs.dedup()
+  times: List<Moment> = views.map(view => view.time) + signs.map(sign => sign.time)
+  History { signs, sittings: Sittings(times, pause) }
+}
+
+// Returns the sign at this position, if there's one and it's in the view's sitting.
+fn History.sign_near(self, at: Int, view: View) -> read Sign? {
+  sign = try @signs.get(at)
+  if @sittings.are_together(sign.time, view.time) { sign } else { none }
+}
+
+// Says whether another account did the same at the same instant, so that the log can't tell which
+// came first.
+fn History.is_tied(self, at: Int) -> Bool {
+  sign = @signs[at]
+  [at - 1, at + 1].any(beside => {
+    @signs.get(beside) is some(other) and other.time == sign.time and other.is_in == sign.is_in
+  })
+}
+
+// The view comes after `turn` of the cookie's signs, and before the rest.
+fn History.holder(self, view: View, turn: Size) -> Holder {
+  before = @sign_near(turn - 1, view)
+  after = @sign_near(turn, view)
+
+  if before is some(sign_in) and sign_in.is_in {
+    // If someone else is the one to sign out, their sign-in is missing from the log.
+    is_contradicted = after is some(next) and not next.is_in and next.account != sign_in.account
+    if is_contradicted or @is_tied(turn - 1) { return :unknown(:contested) }
+    return :known(:signed_in, sign_in)
+  }
+
+  if after is some(next) {
+    is_handover = before is some(left) and (left.account != next.account or @is_tied(turn - 1))
+    if is_handover or @is_tied(turn) { return :unknown(:contested) }
+    return :known(if next.is_in { :before_sign_in } else { :before_sign_out }, next)
+  }
+
+  :unknown(:no_sign_in)
+}
+
+fn History.attribute(self, view: View) -> HeldView {
+  // A view at the instant of a sign comes after it, as the page that it leads to does.
+  turn = @signs.partition_point(sign => sign.time <= view.time)
+  HeldView { view, holder: @holder(view, turn), turn }
+}
+
+// Returns each view with its holder.
+pub fn attribute(views: [View], signs: [Sign], pause: Pause) -> List<HeldView> {
+  require views.is_sorted()
+
+  signs_by_cookie = signs.group_by(sign => sign.cookie)
+  var held = List<HeldView>()
+  for on_cookie in views.chunks_by(view => view.cookie) {
+    history = History(on_cookie, signs_by_cookie.get(on_cookie[0].cookie) else [], pause)
+    for view in on_cookie { held.push(history.attribute(view)) }
+  }
+
+  held
+}

@@ -1,0 +1,49 @@
+import ./samples { on_cookie }
+
+// Says who held the cookie at each view in a story, and why.
+fn holders(story: Str) -> Text {
+  log = on_cookie("c", story)
+  attribute(log.views.sorted(), log.signs, 30m)
+    .map(held => match held.holder {
+      :known(reason, evidence) => "{evidence.account} {reason.name}"
+      :unknown(doubt) => "{doubt.name}"
+    })
+    .join(", ")
+}
+
+test "browsing is joined to a later sign-in in the same sitting" {
+  expect holders("0/ 29/ 58+ann 59/") == "ann before_sign_in, ann before_sign_in, ann signed_in"
+  expect holders("0/ 1/") == "no_sign_in, no_sign_in"
+}
+
+test "a sign-in takes the cookie over, from its own instant" {
+  expect holders("0+ann 1/ 2+bob 2/") == "ann signed_in, bob signed_in"
+  expect holders("0+ann 1/ 2+bob 2-ann 2/") == "ann signed_in, bob signed_in"
+}
+
+test "after a long pause, browsing goes to whoever signs in next" {
+  expect holders("0+ann 1/ 31/ 32+bob") == "ann signed_in, bob before_sign_in"
+}
+
+test "a sign-out shows who was there, even if the log began after the sign-in" {
+  expect holders("0/ 1-ann 2+bob") == "ann before_sign_out"
+  expect holders("0+ann 60/ 61-ann 61+bob") == "ann before_sign_out"
+}
+
+test "browsing between two people's turns is neither's" {
+  expect holders("0+ann 1-ann 2/ 3+bob") == "contested"
+  expect holders("0+ann 1-ann 2/ 3+ann") == "ann before_sign_in"
+  expect holders("0+ann 1/ 2-bob") == "contested"
+}
+
+test "a tie between two accounts settles nothing, but a repeated line isn't a tie" {
+  expect holders("0/ 1+ann 1+bob 2/ 3+bob 4/") == "contested, contested, bob signed_in"
+  expect holders("0-ann 0-bob 1/ 2+bob") == "contested"
+  expect holders("0/ 1+ann 1+ann 2/") == "ann before_sign_in, ann signed_in"
+}
+
+test "a sign-in on another cookie counts for nothing" {
+  [held] =
+    attribute(on_cookie("a", "1/").views, on_cookie("b", "0+ann").signs, 30m) else panic("one view")
+  expect held.holder == :unknown(:no_sign_in)
+}

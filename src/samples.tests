@@ -1,0 +1,23 @@
+// Builds events for tests, from a short notation.
+import ./events { Events, Sign, View }
+
+// Each word is a minute and what happened then on the cookie, as in "0/home 1+ann 5-ann": a view of
+// /home, Ann's sign-in and her sign-out.
+pub fn on_cookie(cookie: Str, story: Str) -> Events {
+  var log = Events {}
+  for word in story.words() {
+    at = word.bytes.find_where(byte => not byte.is_digit()) else panic("an action")
+    time = Moment.epoch() + 1m * (word[..at].to_int() else panic("a minute"))
+    if word[at] == '/' {
+      log.views.push(View { cookie, time, page: word[at..] })
+    } else {
+      log.signs.push(Sign { cookie, time, is_in: word[at] == '+', account: word[at + 1..] })
+    }
+  }
+
+  log
+}
+
+pub fn combined(logs: [Events]) -> Events {
+  Events { views: logs.flat_map(log => log.views), signs: logs.flat_map(log => log.signs) }
+}
