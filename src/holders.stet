@@ -34,7 +34,6 @@ pub fn HeldView.visitor(self) -> Visitor {
 type History { signs: List<Sign>, sittings: Sittings }
 
 fn History.new(views: [View], take signs: List<Sign>, pause: Pause) -> History {
-  signs.sort()
   signs.dedup()
   times: List<Moment> = views.map(view => view.time) + signs.map(sign => sign.time)
   History { signs, sittings: Sittings(times, pause) }
@@ -84,7 +83,7 @@ fn History.attribute(self, view: View) -> HeldView {
 
 // Returns each view with its holder.
 pub fn attribute(views: [View], signs: [Sign], pause: Pause) -> List<HeldView> {
-  require views.is_sorted()
+  require views.is_sorted(), signs.is_sorted()
 
   signs_by_cookie = signs.group_by(sign => sign.cookie)
   var held = List<HeldView>()

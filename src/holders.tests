@@ -3,7 +3,7 @@ import ./samples { on_cookie }
 // Says who held the cookie at each view in a story, and why.
 fn holders(story: Str) -> Text {
   log = on_cookie("c", story)
-  attribute(log.views.sorted(), log.signs, 30m)
+  attribute(log.views.sorted(), log.signs.sorted(), 30m)
     .map(held => match held.holder {
       :known(reason, evidence) => "{evidence.account} {reason.name}"
       :unknown(doubt) => "{doubt.name}"

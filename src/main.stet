@@ -5,7 +5,7 @@ import json
 import system
 import ./events { Events }
 import ./pauses { Pause }
-import ./sessions
+import ./stitch { stitch }
 import ./text_report
 
 // Stitches page views into visitor sessions. Reads JSON Lines from each FILE, or standard input.
@@ -53,7 +53,7 @@ fn main() -> u8 {
     }
   }
 
-  found = sessions.cut(log.views, options.pause)
+  found = stitch(log, options.pause)
   io.with_stdout(add => text_report.write(found, add)) catch e {
     return report_error(3, "the output is incomplete: {e}")
   }

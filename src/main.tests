@@ -13,17 +13,15 @@ const phone = """
   """
 
 const report = """
-  Session 1: cookie laptop
-    2027-01-04T09:00:00Z for 2m0s, 2 page views
+  Session 1: account ann
+    2027-01-04T09:00:00Z for 12m30s, 3 page views
     entry /
-    exit  /cart
-
-  Session 2: cookie phone
-    2027-01-04T09:12:30Z for 0s, 1 page view
-    entry /paid
     exit  /paid
+    1 page view on laptop: same sitting as the later sign-in at 2027-01-04T09:01:00Z
+    1 page view on laptop: signed in since 2027-01-04T09:01:00Z
+    1 page view on phone: signed in since 2027-01-04T09:10:00Z
 
-  3 page views in 2 sessions
+  3 page views in 1 session
 
   """
 
@@ -71,9 +69,11 @@ test "a page's name can't control the terminal" with scenarios {
   line = `{"type":"view","time":"2027-01-04T09:00:00.25Z","cookie":"c\n","page":"/\u001b[2J"}`
   with_tool(() => {
     expect run_command("", input: line).stdout.starts_with("""
-      Session 1: cookie c\u{fffd}
+      Session 1: anonymous
         2027-01-04T09:00:00.25Z for 0s, 1 page view
         entry /\u{fffd}[2J
+        exit  /\u{fffd}[2J
+        1 page view on c\u{fffd}: nobody signed in
       """)
   })
 }

@@ -1,8 +1,9 @@
-fn view(cookie: Str, second: Int, page: Str = "/") -> View {
-  View { cookie, time: Moment.from_seconds(second), page }
+fn view(cookie: Str, second: Int, page: Str = "/") -> HeldView {
+  seen = View { cookie, time: Moment.from_seconds(second), page }
+  HeldView { view: seen, holder: :unknown(:no_sign_in), turn: 0 }
 }
 
-fn sizes(views: List<View>) -> List<Int> { cut(views, 30m).map(session => session.views.size) }
+fn sizes(views: List<HeldView>) -> List<Int> { cut(views, 30m).map(session => session.views.size) }
 
 test "a gap of exactly the pause ends a session" {
   expect sizes([view("a", 0), view("a", 1799)]) == [2]
