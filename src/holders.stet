@@ -7,12 +7,16 @@ pub table JoinReason | phrase: Str {
   signed_in          | "signed in since"
   before_sign_in     | "same sitting as the later sign-in at"
   before_sign_out    | "same sitting as the later sign-out at"
+  still_signed_in    | "the cookie's only account, not signed out since"
+  only_account       | "the cookie's only account, first seen at"
 }
 
 // Why a view stays anonymous.
 pub table Doubt | phrase: Str {
   no_sign_in    | "nobody signed in"
   contested     | "two accounts could claim it"
+  shared_cookie | "several accounts use the cookie, and none was seen in this sitting"
+  signed_out    | "after a sign-out"
 }
 
 pub type Holder = known(reason: JoinReason, evidence: Sign) | unknown(doubt: Doubt)
@@ -31,12 +35,13 @@ pub fn HeldView.visitor(self) -> Visitor {
 }
 
 // What's known about one cookie. Its signs are in order, with no repeats.
-type History { signs: List<Sign>, sittings: Sittings }
+type History { signs: List<Sign>, sittings: Sittings, is_shared: Bool }
 
 fn History.new(views: [View], take signs: List<Sign>, pause: Pause) -> History {
   signs.dedup()
   times: List<Moment> = views.map(view => view.time) + signs.map(sign => sign.time)
-  History { signs, sittings: Sittings(times, pause) }
+  is_shared = signs.any(sign => sign.account != signs[0].account)
+  History { signs, sittings: Sittings(times, pause), is_shared }
 }
 
 // Returns the sign at this position, if there's one and it's in the view's sitting.
@@ -72,7 +77,15 @@ fn History.holder(self, view: View, turn: Size) -> Holder {
     return :known(if next.is_in { :before_sign_in } else { :before_sign_out }, next)
   }
 
-  :unknown(:no_sign_in)
+  if before is not none { :unknown(:signed_out) } else { @holder_from_afar(turn) }
+}
+
+// With nothing to go by in a view's sitting, only a cookie that nobody else uses gives an account.
+fn History.holder_from_afar(self, turn: Size) -> Holder {
+  first = @signs.first() else return :unknown(:no_sign_in)
+  if @is_shared { return :unknown(:shared_cookie) }
+  latest = @signs.get(turn - 1) else return :known(:only_account, first)
+  if latest.is_in { :known(:still_signed_in, latest) } else { :unknown(:signed_out) }
 }
 
 fn History.attribute(self, view: View) -> HeldView {

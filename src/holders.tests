@@ -47,3 +47,16 @@ test "a sign-in on another cookie counts for nothing" {
     attribute(on_cookie("a", "1/").views, on_cookie("b", "0+ann").signs, 30m) else panic("one view")
   expect held.holder == :unknown(:no_sign_in)
 }
+
+test "a cookie's only account gets its other sittings" {
+  expect holders("0/ 100+ann 200/") == "ann only_account, ann still_signed_in"
+}
+
+test "nothing is joined across a long pause on a cookie that two accounts use" {
+  expect holders("0/ 100+ann 200/ 300+bob 400/") == "shared_cookie, shared_cookie, shared_cookie"
+  expect holders("0-bob 100+ann 200/") == "shared_cookie"
+}
+
+test "a sign-out ends the account's hold, until a sitting in which it's seen again" {
+  expect holders("0+ann 1-ann 1/ 100/ 200/ 201+ann") == "signed_out, signed_out, ann before_sign_in"
+}
