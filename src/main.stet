@@ -5,13 +5,15 @@ import json
 import system
 import ./events { Events }
 import ./pauses { Pause }
-import ./stitch { stitch }
+import ./robots { RunLength }
+import ./stitch { Rules, stitch }
 import ./text_report
 
 // Stitches page views into visitor sessions. Reads JSON Lines from each FILE, or standard input.
 data Options {
   files: List<cli.File>,
-  pause: Pause = 30m,  // a gap this long ends a session
+  pause: Pause = 30m,         // a gap this long ends a session
+  robot_run: RunLength = 10,  // this many evenly spaced views in a row are a robot's
 }
 
 Options is cli.Cli { files as "FILE" }
@@ -53,8 +55,8 @@ fn main() -> u8 {
     }
   }
 
-  found = stitch(log, options.pause)
-  io.with_stdout(add => text_report.write(found, add)) catch e {
+  report = stitch(log, Rules { pause: options.pause, robot_run: options.robot_run })
+  io.with_stdout(add => text_report.write(report, add)) catch e {
     return report_error(3, "the output is incomplete: {e}")
   }
 

@@ -21,7 +21,7 @@ const report = """
     1 page view on laptop: signed in since 2027-01-04T09:01:00Z
     1 page view on phone: signed in since 2027-01-04T09:10:00Z
 
-  3 page views in 1 session
+  3 page views in 1 session, and 0 page views by robots
 
   """
 
@@ -54,14 +54,15 @@ test "a missing file stops the run" with scenarios {
 
 test "--pause sets the gap that ends a session" with scenarios {
   with_tool(() => {
-    expect run_command("laptop --pause 2m").stdout.ends_with("2 page views in 2 sessions\n")
+    expect run_command("laptop --pause 2m").stdout.contains("\n2 page views in 2 sessions,")
     expect run_command("laptop --pause 0s").exit_code == 2
   })
 }
 
 test "an empty log has no sessions" with scenarios {
   with_tool(() => {
-    expect run_command("") == CommandResult { stdout: "0 page views in 0 sessions\n" }
+    expect run_command("")
+      == CommandResult { stdout: "0 page views in 0 sessions, and 0 page views by robots\n" }
   })
 }
 
@@ -75,5 +76,25 @@ test "a page's name can't control the terminal" with scenarios {
         exit  /\u{fffd}[2J
         1 page view on c\u{fffd}: nobody signed in
       """)
+  })
+}
+
+fn polls(count: Size) -> Text {
+  line = `{"type":"view","time":"2027-01-04T09:MM:00Z","cookie":"bot","page":"/up"}`
+  List.filled_by(count, minute => line.replace("MM", minute.zero_pad(2))).join("\n")
+}
+
+test "ten regular views are a robot's, unless --robot-run says otherwise" with scenarios {
+  with_tool(() => {
+    expect run_command("", input: polls(10)).stdout == """
+      Robot 1: cookie bot
+        2027-01-04T09:00:00Z for 9m0s, 10 page views
+
+      0 page views in 0 sessions, and 10 page views by robots
+
+      """
+    expect run_command("", input: polls(9)).stdout.starts_with("Session 1")
+    expect run_command("--robot-run 9", input: polls(9)).stdout.starts_with("Robot 1")
+    expect run_command("--robot-run 2").exit_code == 2
   })
 }

@@ -2,7 +2,7 @@ import ./samples { combined, on_cookie }
 
 // Gives each session's account, or ? if it has none, and its pages.
 fn outline(logs: [Events]) -> List<Text> {
-  stitch(combined(logs), 30m).map(session => {
+  stitch(combined(logs), Rules { pause: 30m, robot_run: 10 }).sessions.map(session => {
     name: Text = if session.visitor() is :account(account) { account } else { "?" }
     "{name} {session.views.map(held => held.view.page).join(" ")}"
   })
@@ -26,4 +26,10 @@ test "strangers on either side of someone's turn are kept apart" {
 
 test "an account isn't confused with a cookie of the same name" {
   expect outline([on_cookie("ann", "0/a"), on_cookie("c", "1+ann 2/b")]) == ["? /a", "ann /b"]
+}
+
+test "a page that refreshes itself doesn't keep a sitting alive" {
+  refreshes = List.filled_by(10, at => "{10 + 10 * at}/live").join(" ")
+  log = on_cookie("c", "0+ann 1/a {refreshes} 104/b 105+bob")
+  expect outline([log]) == ["ann /a", "bob /b"]
 }

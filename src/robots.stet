@@ -1,0 +1,76 @@
+// Finds traffic with a robot's regular rhythm.
+import ./events { View }
+
+// How many evenly spaced beats in a row make a robot. A beat is an instant with any views on a
+// cookie. It takes three to have two gaps to compare.
+pub type RunLength = Int where it >= 3, "must be at least 3"
+
+// Without this limit, someone who reads one page at about nine each morning would be a robot.
+const max_jitter = 5s
+
+// Views on one cookie that were set aside, in order of time.
+pub data Robot { views: List<View> } where not views.is_empty()
+
+pub fn Robot.first(self) -> read View { @views[0] }
+pub fn Robot.duration(self) -> Duration { @views[@views.size - 1].time - @first().time }
+
+pub data Traffic { human: List<View> = [], robots: List<Robot> = [] }
+
+// Says whether the longest gap is within a tenth of the shortest, and within `max_jitter`.
+fn is_regular(gaps: [Duration]) -> Bool {
+  var shortest = gaps.first() else return true
+  var longest = shortest
+  for gap in gaps {
+    (shortest, longest) = (min(shortest, gap), max(longest, gap))
+    if longest - shortest > min(shortest / 10, max_jitter) { return false }
+  }
+
+  true
+}
+
+// Says, for each beat, whether it's among `run_length` in a row that are regular.
+fn mark_regular(beats: [Moment], run_length: RunLength) -> List<Bool> {
+  var marks = List.filled(beats.size, false)
+  if beats.size < run_length { return marks }
+
+  gaps = List.filled_by(beats.size - 1, at => beats[at + 1] - beats[at])
+  for start in 0..=beats.size - run_length {
+    end = start + run_length
+    if is_regular(gaps[start..end - 1]) { marks[start..end].fill(true) }
+  }
+
+  marks
+}
+
+// Adds one cookie's views. Only the regular stretches are set aside, so a person who leaves a page
+// refreshing itself keeps the rest of their visit.
+fn Traffic.add_cookie(edit self, views: [View], run_length: RunLength) {
+  var beats: List<Moment> = views.map(view => view.time)
+  beats.dedup()
+  marks = mark_regular(beats, run_length)
+  is_robot = views.map(view => marks[beats.partition_point(beat => beat < view.time)])
+
+  var start = 0
+  for end in 1..=views.size {
+    if end < views.size and is_robot[end] == is_robot[start] { continue }
+    if is_robot[start] {
+      @robots.push(Robot { views: copy views[start..end] })
+    } else {
+      @human.extend(views[start..end])
+    }
+
+    start = end
+  }
+}
+
+// Splits views into people's and robots', and keeps their order.
+pub fn set_aside(views: [View], run_length: RunLength) -> Traffic {
+  require views.is_sorted()
+
+  var traffic = Traffic {}
+  for on_cookie in views.chunks_by(view => view.cookie) {
+    traffic.add_cookie(on_cookie, run_length)
+  }
+
+  traffic
+}
