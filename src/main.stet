@@ -4,6 +4,7 @@ import io
 import json
 import system
 import ./events { Events }
+import ./json_report
 import ./pauses { Pause }
 import ./robots { RunLength }
 import ./stitch { Rules, stitch }
@@ -14,6 +15,7 @@ data Options {
   files: List<cli.File>,
   pause: Pause = 30m,         // a gap this long ends a session
   robot_run: RunLength = 10,  // this many evenly spaced views in a row are a robot's
+  json: Bool,                 // print JSON Lines, with every view
 }
 
 Options is cli.Cli { files as "FILE" }
@@ -56,7 +58,9 @@ fn main() -> u8 {
   }
 
   report = stitch(log, Rules { pause: options.pause, robot_run: options.robot_run })
-  io.with_stdout(add => text_report.write(report, add)) catch e {
+  io.with_stdout(add => {
+    if options.json { json_report.write(report, add) } else { text_report.write(report, add) }
+  }) catch e {
     return report_error(3, "the output is incomplete: {e}")
   }
 

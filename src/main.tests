@@ -98,3 +98,35 @@ test "ten regular views are a robot's, unless --robot-run says otherwise" with s
     expect run_command("--robot-run 2").exit_code == 2
   })
 }
+
+test "--json gives a session's views, each with its reason" with scenarios {
+  expected = [
+    `{"type":"session","account":"ann","start":"2027-01-04T09:00:00Z","duration_seconds":120,`,
+    `"entry_page":"/","exit_page":"/cart","views":[`,
+    `{"time":"2027-01-04T09:00:00Z","cookie":"laptop","page":"/",`,
+    `"reason":"before_sign_in","evidence_time":"2027-01-04T09:01:00Z"},`,
+    `{"time":"2027-01-04T09:02:00Z","cookie":"laptop","page":"/cart",`,
+    `"reason":"signed_in","evidence_time":"2027-01-04T09:01:00Z"}]}`,
+  ].join("")
+  with_tool(() => {
+    expect run_command("laptop --json") == CommandResult { stdout: "{expected}\n" }
+  })
+}
+
+test "--json gives anonymous sessions and robots" with scenarios {
+  visit = `{"type":"view","time":"2027-01-04T10:00:00.5Z","cookie":"c","page":"/"}`
+  session = [
+    `{"type":"session","account":null,"start":"2027-01-04T10:00:00.5Z","duration_seconds":0,`,
+    `"entry_page":"/","exit_page":"/","views":[{"time":"2027-01-04T10:00:00.5Z","cookie":"c",`,
+    `"page":"/","reason":"no_sign_in","evidence_time":null}]}`,
+  ].join("")
+  robot = [
+    `{"type":"robot","cookie":"bot","start":"2027-01-04T09:00:00Z","duration_seconds":120,`,
+    `"views":[{"time":"2027-01-04T09:00:00Z","page":"/up"},`,
+    `{"time":"2027-01-04T09:01:00Z","page":"/up"},{"time":"2027-01-04T09:02:00Z","page":"/up"}]}`,
+  ].join("")
+  with_tool(() => {
+    expect run_command("--json --robot-run 3", input: "{polls(3)}\n{visit}")
+      == CommandResult { stdout: "{session}\n{robot}\n" }
+  })
+}
