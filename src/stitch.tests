@@ -1,3 +1,7 @@
+import random
+import ./events { Sign, View }
+import ./holders { HeldView }
+import ./model { Outcome, Placed, expected_outcome }
 import ./samples { combined, on_cookie }
 
 // Gives each session's account, or ? if it has none, and its pages.
@@ -32,4 +36,65 @@ test "a page that refreshes itself doesn't keep a sitting alive" {
   refreshes = List.filled_by(10, at => "{10 + 10 * at}/live").join(" ")
   log = on_cookie("c", "0+ann 1/a {refreshes} 104/b 105+bob")
   expect outline([log]) == ["ann /a", "bob /b"]
+}
+
+// A crowded log, with so few cookies, accounts and instants that ties, handovers and rhythms are
+// common.
+fn random_log(edit rng: random.Rng) -> Events {
+  var log = Events {}
+  for _ in 0..rng.below(40) {
+    cookie: Text = ["a", "b", "c"][rng.below(3)]
+    time = Moment.epoch() + 1m * rng.below(24) + [0s, 0s, 0s, 0s, 5s, 6s][rng.below(6)]
+    if rng.below(4) > 0 {
+      log.views.push(View { cookie, time, page: "/{rng.below(2)}" })
+    } else {
+      account: Text = ["ann", "ann", "bob"][rng.below(3)]
+      log.signs.push(Sign { cookie, time, is_in: rng.below(3) > 0, account })
+    }
+  }
+
+  log
+}
+
+fn placed(held: HeldView, session: Session) -> Placed {
+  account: Text? = if session.visitor() is :account(name) { name } else { none }
+  match held.holder {
+    :known(reason, evidence) => {
+      Placed { view: held.view, account, reason: reason.name, evidence_time: evidence.time }
+    }
+    :unknown(doubt) => Placed { view: held.view, account, reason: doubt.name }
+  }
+}
+
+fn outcome(report: Report) -> Outcome {
+  Outcome {
+    sessions: report.sessions.map(session => session.views.map(held => placed(held, session))),
+    robot_views: report.robots.flat_map(robot => robot.views),
+  }
+}
+
+test "random logs match the model, in any order, and reach every reason" {
+  set_time_limit(120s)
+  var rng = random.new(1), reasons = Set<Text>(), robot_count = 0
+  for _ in 0..3000 {
+    var log = random_log(edit rng)
+    rules = Rules { pause: 1m * (1 + rng.below(6)), robot_run: 3 + rng.below(2) }
+    report = stitch(log, rules)
+    found = outcome(report)
+    expect found == expected_outcome(log, rules.pause, rules.robot_run)
+
+    rng.shuffle(edit log.views)
+    rng.shuffle(edit log.signs)
+    expect stitch(log, rules) == report
+
+    for session in found.sessions { reasons.extend(session.map(view => view.reason)) }
+    robot_count += report.robots.size
+  }
+
+  expect reasons.size == holders.JoinReason.all.size + holders.Doubt.all.size
+  expect robot_count > 100
+}
+
+test "any log at all matches the model" (log: Events, pause: Pause) {
+  expect outcome(stitch(log, Rules { pause, robot_run: 3 })) == expected_outcome(log, pause, 3)
 }

@@ -1,0 +1,90 @@
+// A slow and plain version of the rules in README.md, which calls none of the program's code.
+import ./events { Events, Sign, View }
+
+pub data Placed { view: View, account: Text?, reason: Text, evidence_time: Moment? = none }
+pub data Outcome { sessions: List<List<Placed>>, robot_views: List<View> }
+
+fn is_robot(view: View, views: [View], run: Int) -> Bool {
+  times = views.filter(other => other.cookie == view.cookie).map(other => other.time)
+  beats = Set.of(times).keys().sorted()
+  for start in 0..beats.size {
+    window = beats.slice(start, start + run) else continue
+    var gaps = List<Duration>()
+    for at in 1..run { gaps.push(window[at] - window[at - 1]) }
+    is_even = gaps.all(a => gaps.all(b => (a - b) * 10 <= b and a - b <= 5s))
+    if is_even and window.has(view.time) { return true }
+  }
+
+  false
+}
+
+// Two times are in one sitting if each event from the first until the second is soon followed.
+fn in_one_sitting(a: Moment, b: Moment, times: [Moment], pause: Duration) -> Bool {
+  times.all(time => {
+    not (min(a, b) <= time < max(a, b)) or times.any(next => time < next < time + pause)
+  })
+}
+
+fn joined(view: View, reason: Str, sign: Sign) -> Placed {
+  Placed { view, account: sign.account, reason, evidence_time: sign.time }
+}
+
+fn anonymous(view: View, reason: Str) -> Placed { Placed { view, account: none, reason } }
+
+fn place(view: View, human: [View], all_signs: [Sign], pause: Duration) -> Placed {
+  signs = all_signs.filter(sign => sign.cookie == view.cookie)
+  if signs.is_empty() { return anonymous(view, "no_sign_in") }
+  times: List<Moment> = human.filter(other => other.cookie == view.cookie).map(other => other.time)
+    + signs.map(sign => sign.time)
+
+  // The signs on each side of the view in its sitting. There are several if they tie.
+  near = signs.filter(sign => in_one_sitting(sign.time, view.time, times, pause))
+  past = near.filter(sign => sign.time <= view.time)
+  future = near.filter(sign => sign.time > view.time)
+  before = past.filter(a => past.all(b => (b.time, b.is_in) <= (a.time, a.is_in)))
+  after = future.filter(a => future.all(b => (b.time, b.is_in) >= (a.time, a.is_in)))
+
+  is_signed_in = before.any(sign => sign.is_in)
+  if is_signed_in or not after.is_empty() {
+    claims = before + after.filter(sign => not (is_signed_in and sign.is_in))
+    if claims.any(sign => sign.account != claims[0].account) { return anonymous(view, "contested") }
+    if is_signed_in { return joined(view, "signed_in", before[0]) }
+    return joined(view, if after[0].is_in { "before_sign_in" } else { "before_sign_out" }, after[0])
+  }
+
+  if not before.is_empty() { return anonymous(view, "signed_out") }
+  if Set.of(signs.map(sign => sign.account)).size > 1 { return anonymous(view, "shared_cookie") }
+  match signs.filter(sign => sign.time <= view.time).max_by(sign => (sign.time, sign.is_in)) {
+    some(sign) if sign.is_in => joined(view, "still_signed_in", sign)
+    some(_) => anonymous(view, "signed_out")
+    none => joined(view, "only_account", signs.sorted_by(sign => sign.time)[0])
+  }
+}
+
+fn is_same_person(earlier: Placed, later: Placed, signs: [Sign]) -> Bool {
+  if earlier.account is not none or later.account is not none {
+    return earlier.account == later.account
+  }
+
+  (a, b) = (earlier.view, later.view)
+  a.cookie == b.cookie
+    and not signs.any(sign => { sign.cookie == a.cookie and a.time < sign.time <= b.time })
+}
+
+pub fn expected_outcome(log: Events, pause: Duration, run: Int) -> Outcome {
+  human = log.views.filter(view => not is_robot(view, log.views, run))
+  var sessions = List<List<Placed>>()
+  for view in human.sorted_by(view => (view.time, view.cookie, view.page)) {
+    placed = place(view, human, log.signs, pause)
+    open = sessions.find_where(session => session.any(other => {
+      is_same_person(other, placed, log.signs) and view.time - other.view.time < pause
+    }))
+
+    if open is some(at) { sessions[at].push(placed) } else { sessions.push([placed]) }
+  }
+
+  Outcome {
+    sessions,
+    robot_views: log.views.filter(view => is_robot(view, log.views, run)).sorted(),
+  }
+}
