@@ -16,27 +16,37 @@ pub fn Robot.duration(self) -> Duration { @views[@views.size - 1].time - @first(
 
 pub data Traffic { human: List<View> = [], robots: List<Robot> = [] }
 
-// Says whether the longest gap is within a tenth of the shortest, and within `max_jitter`.
-fn is_regular(gaps: [Duration]) -> Bool {
-  var shortest = gaps.first() else return true
-  var longest = shortest
-  for gap in gaps {
-    (shortest, longest) = (min(shortest, gap), max(longest, gap))
-    if longest - shortest > min(shortest / 10, max_jitter) { return false }
+fn is_regular(shortest_gap: Duration, longest_gap: Duration) -> Bool {
+  longest_gap - shortest_gap <= min(shortest_gap / 10, max_jitter)
+}
+
+// Returns the least of each `width` values in a row, in a time that doesn't grow with `width`.
+fn sliding_minimums(values: [Duration], width: Int) -> List<Duration> {
+  var minimums = List<Duration>()
+  var rising = Deque<Int>()  // The positions whose values are below all that follow them so far.
+  for at, value in values {
+    while rising.last() is some(last) and values[last] >= value { _ = rising.pop_back() }
+    rising.push_back(at)
+    if rising[0] <= at - width { _ = rising.pop_front() }
+    if at >= width - 1 { minimums.push(values[rising[0]]) }
   }
 
-  true
+  minimums
 }
 
 // Says, for each beat, whether it's among `run_length` in a row that are regular.
 fn mark_regular(beats: [Moment], run_length: RunLength) -> List<Bool> {
-  var marks = List.filled(beats.size, false)
+  var marks = List.filled(beats.size, false), marked_until = 0
   if beats.size < run_length { return marks }
 
   gaps = List.filled_by(beats.size - 1, at => beats[at + 1] - beats[at])
-  for start in 0..=beats.size - run_length {
-    end = start + run_length
-    if is_regular(gaps[start..end - 1]) { marks[start..end].fill(true) }
+  shortest = sliding_minimums(gaps, run_length - 1)
+  longest = sliding_minimums(gaps.map(gap => -gap), run_length - 1).map(gap => -gap)
+  for start in 0..shortest.size {
+    if is_regular(shortest[start], longest[start]) {
+      marks[max(start, marked_until)..start + run_length].fill(true)
+      marked_until = start + run_length
+    }
   }
 
   marks

@@ -44,3 +44,11 @@ test "a rhythm isn't made up from several cookies" {
   views = views_with([1s, 1s, 1s], "a")[..2] + views_with([1s, 1s, 1s], "b")[2..]
   expect set_aside(views, 4) == Traffic { human: views }
 }
+
+test "sliding minimums match those of each window" (seconds: List<u8>, extra_width: u8) {
+  values = seconds.map(second => 1s * (second % 8))
+  width = 1 + Int(extra_width % 10)
+  minimums = sliding_minimums(values, width)
+  expect minimums.size == max(values.size - width + 1, 0)
+  for at, minimum in minimums { expect values[at..at + width].min() == minimum }
+}
