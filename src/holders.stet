@@ -89,20 +89,33 @@ fn History.holder_from_afar(self, turn: Size) -> Holder {
 }
 
 fn History.attribute(self, view: View) -> HeldView {
+  claim result.view == view
+
   // A view at the instant of a sign comes after it, as the page that it leads to does.
   turn = @signs.partition_point(sign => sign.time <= view.time)
   HeldView { view, holder: @holder(view, turn), turn }
+}
+
+fn History.attribute_all(self, views: [View]) -> List<HeldView> {
+  claim result.map(held => held.view) == views
+
+  views.map(view => @attribute(view))
 }
 
 // Returns each view with its holder.
 pub fn attribute(views: [View], signs: [Sign], pause: Pause) -> List<HeldView> {
   require views.is_sorted(), signs.is_sorted()
 
+  claim result.map(held => held.view) == views
+
   signs_by_cookie = signs.group_by(sign => sign.cookie)
   var held = List<HeldView>()
-  for on_cookie in views.chunks_by(view => view.cookie) {
+  cookies = views.chunks_by(view => view.cookie)
+  for at, on_cookie in cookies {
+    invariant held.map(each => each.view) == cookies[..at].flat_map(chunk => chunk)
+
     history = History(on_cookie, signs_by_cookie.get(on_cookie[0].cookie) else [], pause)
-    for view in on_cookie { held.push(history.attribute(view)) }
+    held.append(history.attribute_all(on_cookie))
   }
 
   held

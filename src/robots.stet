@@ -16,6 +16,14 @@ pub fn Robot.duration(self) -> Duration { @views[@views.size - 1].time - @first(
 
 pub data Traffic { human: List<View> = [], robots: List<Robot> = [] }
 
+pub spec fn times_in(robots: [Robot], view: View) -> Int {
+  robots.sum(robot => robot.views.count_of(view))
+}
+
+pub spec fn Traffic.times_in(self, view: View) -> Int {
+  @human.count_of(view) + times_in(@robots, view)
+}
+
 fn is_regular(shortest_gap: Duration, longest_gap: Duration) -> Bool {
   longest_gap - shortest_gap <= min(shortest_gap / 10, max_jitter)
 }
@@ -55,13 +63,23 @@ fn mark_regular(beats: [Moment], run_length: RunLength) -> List<Bool> {
 // Adds one cookie's views. Only the regular stretches are set aside, so a person who leaves a page
 // refreshing itself keeps the rest of their visit.
 fn Traffic.add_cookie(edit self, views: [View], run_length: RunLength) {
+  claim every view: View {
+    @times_in(view) == old @times_in(view) + views.count_of(view)
+  }
+
   var beats: List<Moment> = views.map(view => view.time)
   beats.dedup()
   marks = mark_regular(beats, run_length)
   is_robot = views.map(view => marks[beats.partition_point(beat => beat < view.time)])
 
   var start = 0
-  for end in 1..=views.size {
+  for at in 0..views.size {
+    invariant start <= at and (at < views.size or start == at)
+    invariant every view: View {
+      @times_in(view) == old @times_in(view) + views[..start].count_of(view)
+    }
+
+    end = at + 1
     if end < views.size and is_robot[end] == is_robot[start] { continue }
     if is_robot[start] {
       @robots.push(Robot { views: copy views[start..end] })
@@ -77,10 +95,27 @@ fn Traffic.add_cookie(edit self, views: [View], run_length: RunLength) {
 pub fn set_aside(views: [View], run_length: RunLength) -> Traffic {
   require views.is_sorted()
 
+  claim every view: View { result.times_in(view) == views.count_of(view) }
+
   var traffic = Traffic {}
-  for on_cookie in views.chunks_by(view => view.cookie) {
+  cookies = views.chunks_by(view => view.cookie)
+  for at, on_cookie in cookies {
+    invariant every view: View {
+      traffic.times_in(view) == cookies[..at].sum(chunk => chunk.count_of(view))
+    }
+
     traffic.add_cookie(on_cookie, run_length)
   }
 
+  prove every view: View {
+    cookies.sum(chunk => chunk.count_of(view)) == views.count_of(view)
+  } by {
+    count_by_chunks(cookies, view)
+  }
+
   traffic
+}
+
+proof fn count_by_chunks(chunks: [[View]], view: View) {
+  claim chunks.sum(chunk => chunk.count_of(view)) == chunks.flat_map(chunk => chunk).count_of(view)
 }

@@ -1,5 +1,5 @@
 // The whole job, from events to sessions.
-import ./events { Events }
+import ./events { Events, Sign, View }
 import ./holders
 import ./pauses { Pause }
 import ./robots { Robot, RunLength }
@@ -10,13 +10,38 @@ pub data Rules { pause: Pause, robot_run: RunLength }
 // Sessions are in the order that they began, and robots by cookie and then by time.
 pub data Report { sessions: List<Session>, robots: List<Robot> }
 
+// How many times a view is in the report, in sessions and robots together.
+spec fn times_reported(report: Report, view: View) -> Int {
+  sessions.times_in(report.sessions, view) + robots.times_in(report.robots, view)
+}
+
+fn stitch_sorted(views: [View], signs: [Sign], rules: Rules) -> Report {
+  claim every view: View { times_reported(result, view) == views.count_of(view) }
+
+  // Robots go first, so that a page which refreshes itself can't link two people's sittings.
+  traffic = robots.set_aside(views, rules.robot_run)
+  held = holders.attribute(traffic.human, signs, rules.pause)
+  Report { sessions: sessions.cut(held, rules.pause), robots: traffic.robots }
+}
+
 pub fn stitch(take log: Events, rules: Rules) -> Report {
+  // Every page view lands in exactly one session or in the robot list, and none is made up.
+  claim every view: View {
+    times_reported(result, view) == (old log.views).count_of(view)
+  }
+
   // A log has only one sorted order, so the order of its lines is forgotten here.
   log.views.sort()
   log.signs.sort()
+  stitch_sorted(log.views, log.signs, rules)
+}
 
-  // Robots go first, so that a page which refreshes itself can't link two people's sittings.
-  traffic = robots.set_aside(log.views, rules.robot_run)
-  held = holders.attribute(traffic.human, log.signs, rules.pause)
-  Report { sessions: sessions.cut(held, rules.pause), robots: traffic.robots }
+// Shuffling the input doesn't change the report.
+pub proof fn order_is_ignored(a: Events, b: Events, rules: Rules) {
+  require is_permutation(a.views, b.views), is_permutation(a.signs, b.signs)
+
+  claim if stitch(a, rules) returns first and stitch(b, rules) returns second { first == second }
+
+  prove identical(a.views.sorted(), b.views.sorted())
+  prove identical(a.signs.sorted(), b.signs.sorted())
 }
