@@ -4,7 +4,17 @@ import ./holders { HeldView, Visitor }
 import ./pauses { Pause, is_long_pause }
 
 // One visitor's views, in order of time.
-pub data Session { views: List<HeldView> } where not views.is_empty()
+pub type Session { pub readonly views: List<HeldView> } where not views.is_empty()
+  claim every held in @views { held.visitor() == @views[0].visitor() }
+
+// Two different accounts never share a session.
+pub proof fn accounts_are_kept_apart(session: Session, a: HeldView, b: HeldView) {
+  require session.views.has(a), session.views.has(b)
+
+  claim if a.holder is :known(_, first) {
+    b.holder is :known(_, second) and first.account == second.account
+  }
+}
 
 pub fn Session.visitor(self) -> Visitor { @views[0].visitor() }
 pub fn Session.entry(self) -> read View { @views[0].view }
@@ -15,8 +25,20 @@ pub spec fn times_in(sessions: [Session], view: View) -> Int {
   sessions.sum(session => session.views.count(held => held.view == view))
 }
 
-// Cuts one visitor's views, which are in order of time.
+// The views are in order of time, with no long pause between them.
+pub spec fn is_unbroken(views: [HeldView], pause: Pause) -> Bool {
+  every at in 1..views.size { 0s <= views[at].view.time - views[at - 1].view.time < pause }
+}
+
 fn cut_at_pauses(views: [HeldView], pause: Pause) -> List<Session> {
+  proved require every held in views { held.visitor() == views[0].visitor() }
+  proved require every at in 1..views.size { views[at - 1].view.time <= views[at].view.time }
+
+  claim every session in result { is_unbroken(session.views, pause) }
+  claim every session in result {
+    every held in session.views { views.has(held) }
+  }
+
   claim every view: View {
     times_in(result, view) == views.count(held => held.view == view)
   }
@@ -24,6 +46,12 @@ fn cut_at_pauses(views: [HeldView], pause: Pause) -> List<Session> {
   var sessions = List<Session>(), start = 0
   for at in 0..views.size {
     invariant start <= at and (at < views.size or start == at)
+    invariant is_unbroken(views[start..min(at + 1, views.size)], pause)
+    invariant every session in sessions { is_unbroken(session.views, pause) }
+    invariant every session in sessions {
+      every held in session.views { views.has(held) }
+    }
+
     invariant every view: View {
       times_in(sessions, view) == views[..start].count(held => held.view == view)
     }
@@ -44,11 +72,21 @@ pub fn cut(take views: List<HeldView>, pause: Pause) -> List<Session> {
     times_in(result, view) == (old views).count(held => held.view == view)
   }
 
+  claim every session in result { is_unbroken(session.views, pause) }
+  claim every session in result {
+    every held in session.views { (old views).has(held) }
+  }
+
   views.sort_by(held => held.view.time_order())
   var sessions = List<Session>()
   by_visitor = views.group_by(held => held.visitor())
   spec groups = by_visitor.entry_list()
   for at, visitor in by_visitor.keys() {
+    invariant every session in sessions { is_unbroken(session.views, pause) }
+    invariant every session in sessions {
+      every held in session.views { views.has(held) }
+    }
+
     invariant every view: View {
       times_in(sessions, view)
         == groups[..at].sum(group => group.value.count(held => held.view == view))

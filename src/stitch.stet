@@ -17,6 +17,7 @@ spec fn times_reported(report: Report, view: View) -> Int {
 
 fn stitch_sorted(views: [View], signs: [Sign], rules: Rules) -> Report {
   claim every view: View { times_reported(result, view) == views.count_of(view) }
+  claim every session in result.sessions { sessions.is_unbroken(session.views, rules.pause) }
 
   // Robots go first, so that a page which refreshes itself can't link two people's sittings.
   traffic = robots.set_aside(views, rules.robot_run)
@@ -29,6 +30,9 @@ pub fn stitch(take log: Events, rules: Rules) -> Report {
   claim every view: View {
     times_reported(result, view) == (old log.views).count_of(view)
   }
+
+  // No session runs across a long pause.
+  claim every session in result.sessions { sessions.is_unbroken(session.views, rules.pause) }
 
   // A log has only one sorted order, so the order of its lines is forgotten here.
   log.views.sort()
