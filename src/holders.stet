@@ -34,10 +34,68 @@ pub fn HeldView.visitor(self) -> Visitor {
   }
 }
 
+// The sign is the last thing that anyone did to the view's cookie, less than a pause before it.
+spec fn is_freshly_signed_in(sign: Sign, view: View, signs: [Sign], pause: Pause) -> Bool {
+  sign.is_in
+    and sign.cookie == view.cookie
+    and 0s <= view.time - sign.time < pause
+    and every other in signs {
+      other == sign or other.cookie != view.cookie or not (sign.time <= other.time <= view.time)
+    }
+}
+
+// The evidence is on the view's cookie, and nobody signed in or out there between the two.
+spec fn is_nearest(evidence: Sign, view: View, signs: [Sign]) -> Bool {
+  signs.has(evidence) and evidence.cookie == view.cookie and every other in signs {
+    other.cookie != view.cookie
+      or not (evidence.time < other.time <= view.time or view.time < other.time < evidence.time)
+  }
+}
+
+// A join rests on the nearest sign before or after the view.
+spec fn is_backed(held: HeldView, signs: [Sign]) -> Bool {
+  if held.holder is :known(_, evidence) { is_nearest(evidence, held.view, signs) } else { true }
+}
+
+// What someone views just after signing in never goes to whoever uses the computer next.
+spec fn respects_sign_ins(held: HeldView, signs: [Sign], pause: Pause) -> Bool {
+  every sign in signs {
+    if is_freshly_signed_in(sign, held.view, signs, pause) {
+      held.holder == :known(:signed_in, sign) or held.holder == :unknown(:contested)
+    }
+  }
+}
+
+pub spec fn is_fair(held: HeldView, signs: [Sign], pause: Pause) -> Bool {
+  is_backed(held, signs) and respects_sign_ins(held, signs, pause)
+}
+
 // What's known about one cookie. Its signs are in order, with no repeats.
 type History { signs: List<Sign>, sittings: Sittings, is_shared: Bool }
 
+// The history has just this cookie's signs, in order, and none is cut off from what soon follows
+// it.
+spec fn History.is_of(self, cookie: Id, signs: [Sign], pause: Pause) -> Bool {
+  (every sign in @signs { sign.cookie == cookie and signs.has(sign) })
+    and (every sign in signs { sign.cookie != cookie or @signs.has(sign) })
+    and (every i in 0..@signs.size {
+      every j in i..@signs.size { @signs[i].time <= @signs[j].time }
+    })
+    and every sign in @signs {
+      every start in @sittings.starts { sign.time >= start or start - sign.time >= pause }
+    }
+}
+
 fn History.new(views: [View], take signs: List<Sign>, pause: Pause) -> History {
+  proved require signs.is_sorted()
+
+  claim every sign in result.signs { (old signs).has(sign) }
+  claim every sign in old signs { result.signs.has(sign) }
+  claim result.signs.is_sorted()
+  claim every sign in result.signs {
+    every start in result.sittings.starts { sign.time >= start or start - sign.time >= pause }
+  }
+
   signs.dedup()
   times: List<Moment> = views.map(view => view.time) + signs.map(sign => sign.time)
   is_shared = signs.any(sign => sign.account != signs[0].account)
@@ -90,6 +148,9 @@ fn History.holder_from_afar(self, turn: Size) -> Holder {
 
 fn History.attribute(self, view: View) -> HeldView {
   claim result.view == view
+  claim every signs: List<Sign>, pause: Pause {
+    if @is_of(view.cookie, signs, pause) { is_fair(result, signs, pause) }
+  }
 
   // A view at the instant of a sign comes after it, as the page that it leads to does.
   turn = @signs.partition_point(sign => sign.time <= view.time)
@@ -98,6 +159,11 @@ fn History.attribute(self, view: View) -> HeldView {
 
 fn History.attribute_all(self, views: [View]) -> List<HeldView> {
   claim result.map(held => held.view) == views
+  claim every signs: List<Sign>, pause: Pause {
+    every held in result {
+      if @is_of(held.view.cookie, signs, pause) { is_fair(held, signs, pause) }
+    }
+  }
 
   views.map(view => @attribute(view))
 }
@@ -107,16 +173,30 @@ pub fn attribute(views: [View], signs: [Sign], pause: Pause) -> List<HeldView> {
   require views.is_sorted(), signs.is_sorted()
 
   claim result.map(held => held.view) == views
+  claim every each in result { is_fair(each, signs, pause) }
 
   signs_by_cookie = signs.group_by(sign => sign.cookie)
   var held = List<HeldView>()
   cookies = views.chunks_by(view => view.cookie)
   for at, on_cookie in cookies {
     invariant held.map(each => each.view) == cookies[..at].flat_map(chunk => chunk)
+    invariant every each in held { is_fair(each, signs, pause) }
 
-    history = History(on_cookie, signs_by_cookie.get(on_cookie[0].cookie) else [], pause)
+    cookie = on_cookie[0].cookie
+    own_signs = signs_by_cookie.get(cookie) else []
+    prove identical(own_signs, signs.filter(sign => sign.cookie == cookie))
+    proof filter_is_sorted(signs, cookie)
+    history = History(on_cookie, own_signs, pause)
+    prove history.is_of(cookie, signs, pause)
+    prove every view in on_cookie { view.cookie == cookie }
     held.append(history.attribute_all(on_cookie))
   }
 
   held
+}
+
+proof fn filter_is_sorted(signs: [Sign], cookie: Id) {
+  require signs.is_sorted()
+
+  claim signs.filter(sign => sign.cookie == cookie).is_sorted()
 }

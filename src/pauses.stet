@@ -8,12 +8,24 @@ pub fn is_long_pause(earlier: Moment, later: Moment, pause: Pause) -> Bool {
 }
 
 // The runs of activity on one cookie that have no long pause in them.
-pub type Sittings { starts: List<Moment> }
+pub type Sittings { pub readonly starts: List<Moment> }
+  claim @starts.is_sorted()
 
 pub fn Sittings.new(take times: List<Moment>, pause: Pause) -> Sittings {
+  // No sitting starts soon after other activity.
+  claim every start in result.starts {
+    every time in old times { time >= start or start - time >= pause }
+  }
+
   times.sort()
   var starts = List<Moment>()
   for at, time in times {
+    invariant starts.is_sorted()
+    invariant every start in starts { at > 0 and start <= times[at - 1] }
+    invariant every start in starts {
+      every other in times { other >= start or start - other >= pause }
+    }
+
     if at == 0 or is_long_pause(times[at - 1], time, pause) { starts.push(time) }
   }
 
@@ -22,6 +34,8 @@ pub fn Sittings.new(take times: List<Moment>, pause: Pause) -> Sittings {
 
 // Says whether two of the times that were passed to `new` are in one sitting.
 pub fn Sittings.are_together(self, a: Moment, b: Moment) -> Bool {
+  claim if a <= b and every start in @starts { start <= a or start > b } { result }
+
   @starts.partition_point(start => start <= a) == @starts.partition_point(start => start <= b)
 }
 

@@ -16,8 +16,13 @@ spec fn times_reported(report: Report, view: View) -> Int {
 }
 
 fn stitch_sorted(views: [View], signs: [Sign], rules: Rules) -> Report {
+  proved require signs.is_sorted()
+
   claim every view: View { times_reported(result, view) == views.count_of(view) }
   claim every session in result.sessions { sessions.is_unbroken(session.views, rules.pause) }
+  claim every session in result.sessions {
+    every each in session.views { holders.is_fair(each, signs, rules.pause) }
+  }
 
   // Robots go first, so that a page which refreshes itself can't link two people's sittings.
   traffic = robots.set_aside(views, rules.robot_run)
@@ -33,6 +38,11 @@ pub fn stitch(take log: Events, rules: Rules) -> Report {
 
   // No session runs across a long pause.
   claim every session in result.sessions { sessions.is_unbroken(session.views, rules.pause) }
+
+  // Nobody is given views from someone else's turn at a computer.
+  claim every session in result.sessions {
+    every held in session.views { holders.is_fair(held, old log.signs, rules.pause) }
+  }
 
   // A log has only one sorted order, so the order of its lines is forgotten here.
   log.views.sort()
