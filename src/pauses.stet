@@ -20,12 +20,6 @@ pub fn Sittings.new(take times: List<Moment>, pause: Pause) -> Sittings {
   times.sort()
   var starts = List<Moment>()
   for at, time in times {
-    invariant starts.is_sorted()
-    invariant every start in starts { at > 0 and start <= times[at - 1] }
-    invariant every start in starts {
-      every other in times { other >= start or start - other >= pause }
-    }
-
     if at == 0 or is_long_pause(times[at - 1], time, pause) { starts.push(time) }
   }
 

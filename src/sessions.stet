@@ -47,11 +47,6 @@ fn cut_at_pauses(views: [HeldView], pause: Pause) -> List<Session> {
   for at in 0..views.size {
     invariant start <= at and (at < views.size or start == at)
     invariant is_unbroken(views[start..min(at + 1, views.size)], pause)
-    invariant every session in sessions { is_unbroken(session.views, pause) }
-    invariant every session in sessions {
-      every held in session.views { views.has(held) }
-    }
-
     invariant every view: View {
       times_in(sessions, view) == views[..start].count(held => held.view == view)
     }

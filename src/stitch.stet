@@ -56,6 +56,7 @@ pub proof fn order_is_ignored(a: Events, b: Events, rules: Rules) {
 
   claim if stitch(a, rules) returns first and stitch(b, rules) returns second { first == second }
 
+  // The report is made from the sorted events alone, and those are the same.
   prove identical(a.views.sorted(), b.views.sorted())
   prove identical(a.signs.sorted(), b.signs.sorted())
 }
