@@ -1,3 +1,109 @@
 # Visits Across Devices
 
-`visits` stitches page views into visitor sessions. SPEC.md has the brief.
+`visits` stitches page views into visitor sessions. It joins anonymous browsing to a later sign-in,
+follows an account across devices, keeps apart people who share a computer, and sets robots aside.
+
+## Running it
+
+    stet build -o tmp/visits
+    tmp/visits sample.jsonl
+
+prints
+
+```
+Session 1: account ann
+  2027-01-04T09:00:00Z for 18m30s, 5 page views
+  entry /
+  exit  /paid
+  2 page views on laptop: same sitting as the later sign-in at 2027-01-04T09:03:00Z
+  1 page view on laptop: signed in since 2027-01-04T09:03:00Z
+  1 page view on phone: same sitting as the later sign-in at 2027-01-04T09:15:20Z
+  1 page view on phone: signed in since 2027-01-04T09:15:20Z
+
+Session 2: anonymous
+  2027-01-04T09:06:00Z for 0s, 1 page view
+  entry /login
+  exit  /login
+  1 page view on laptop: two accounts could claim it
+
+Session 3: account bob
+  2027-01-04T09:07:00Z for 0s, 1 page view
+  entry /orders
+  exit  /orders
+  1 page view on laptop: signed in since 2027-01-04T09:06:30Z
+
+Robot 1: cookie monitor
+  2027-01-04T09:00:00Z for 45m0s, 10 page views
+
+7 page views in 3 sessions, and 10 page views by robots
+```
+
+It reads the files that you name as one log, or else standard input.
+
+| Option | Default | Meaning |
+|-|-|-|
+| `--pause TIME` | `30m` | A gap this long, or longer, ends a session |
+| `--robot-run N` | `10` | This many evenly spaced views in a row are a robot's (at least 3) |
+| `--json` | | Print a line of JSON for each session and each robot, which lists all of its views |
+
+It exits with 1 for an invalid line, which it names, and with 2 for a wrong option or a file that it
+can't read. In both cases it prints no report. The whole log is held in memory: 2.4 million lines
+took about 5 seconds and 1.4 GB.
+
+## Input
+
+Each line is a JSON object, and the lines can be in any order. Times are RFC 3339, with any offset.
+Sign-outs are optional, but help to tell people apart. Other fields are ignored.
+
+    {"type":"view","time":"2027-01-04T09:00:00Z","cookie":"laptop","page":"/"}
+    {"type":"sign_in","time":"2027-01-04T09:03:00Z","cookie":"laptop","account":"ann"}
+    {"type":"sign_out","time":"2027-01-04T09:05:00Z","cookie":"laptop","account":"ann"}
+
+## How it decides
+
+**Robots.** A view is set aside if it's among ten in a row on one cookie whose gaps differ by no more
+than a tenth of the shortest gap, and no more than 5 seconds. Views at one instant count as one. The
+cookie's other views are kept.
+
+**Who held the cookie.** A *sitting* is a run of the remaining events on one cookie with no long
+pause. Each view gets the first reason that fits. `--json` gives the reason's name, and for a join,
+the time of the sign-in or sign-out that it rests on.
+
+| Reason | When | Goes to |
+|-|-|-|
+| `contested` | The sitting points to two accounts: the view is between one's sign-in or sign-out and another's sign-out, or between one's sign-out and another's sign-in, or it depends on which of two accounts acted first at one instant | nobody |
+| `signed_in` | Someone signed in earlier in the sitting, and hasn't signed out or been replaced | that account |
+| `before_sign_in`, `before_sign_out` | Someone signs in or out later in the sitting | the first to do so |
+| `signed_out` | Someone signed out earlier in the sitting | nobody |
+| `no_sign_in` | No account ever uses the cookie | nobody |
+| `shared_cookie` | Several accounts use the cookie | nobody |
+| `only_account` | The cookie's one account is first seen later | that account |
+| `still_signed_in` | The cookie's one account last signed in | that account |
+| `signed_out` | The cookie's one account last signed out | nobody |
+
+**Sessions.** An account's views, from all of its cookies, are cut wherever two are a long pause
+apart. Anonymous views are cut in the same way for each cookie, and also at any sign-in or sign-out
+on it. A session's duration runs from its first view to its last.
+
+## What's proved, and what's tested
+
+These are proved for every log, from the events that were read to the sessions and robots that are
+handed to the printer, for any run that finishes:
+- Every page view is in exactly one session or in the robot list, and none is made up.
+- A session's views are all joined to one account, or are all anonymous.
+- The order of the events doesn't change the result.
+- A join rests on a sign-in or sign-out of that account on the view's cookie, with no other at a time
+  between the two.
+- If a cookie's latest sign-in or sign-out is one account's sign-in, less than a pause ago and with
+  no other at that instant, a view there is that account's, or is `contested` or a robot's. It never
+  goes to the next person.
+- A session's views are in order of time, with no long pause between them.
+
+These are only tested:
+- Which views are a robot's, which reason a view gets, and that sessions are cut nowhere else. They're
+  compared with a plain model of the rules above, on thousands of random logs.
+- Reading the lines, printing both reports, and each session's entry page, exit page and duration.
+- That the built program recovers the true visits from a made-up log of 120,000 lines, and prints the
+  same when it's shuffled.
+
+A log can't show who is at the keyboard. NOTES.md lists the cases where the rules have to guess.

@@ -130,3 +130,13 @@ test "--json gives anonymous sessions and robots" with scenarios {
       == CommandResult { stdout: "{session}\n{robot}\n" }
   })
 }
+
+const sample: [u8] = embed "../sample.jsonl"
+const readme: [u8] = embed "../README.md"
+
+test "the README shows what the sample gives" with scenarios {
+  with_tool(() => {
+    shown = "```\n{run_command("", input: sample).stdout}```"
+    expect readme.contains(shown)
+  })
+}
