@@ -124,7 +124,8 @@ fn History.holder(self, view: View, turn: Size) -> Holder {
 
   if before is some(sign_in) and sign_in.is_in {
     // If someone else is the one to sign out, their sign-in is missing from the log.
-    is_contradicted = after is some(next) and not next.is_in and next.account != sign_in.account
+    is_contradicted =
+      after is some(next) and not next.is_in and (next.account != sign_in.account or @is_tied(turn))
     if is_contradicted or @is_tied(turn - 1) { return :unknown(:contested) }
     return :known(:signed_in, sign_in)
   }

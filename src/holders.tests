@@ -60,3 +60,8 @@ test "nothing is joined across a long pause on a cookie that two accounts use" {
 test "a sign-out ends the account's hold, until a sitting in which it's seen again" {
   expect holders("0+ann 1-ann 1/ 100/ 200/ 201+ann") == "signed_out, signed_out, ann before_sign_in"
 }
+
+test "a second account's sign-out contests a view, however the two names sort" {
+  expect holders("0+ann 1/ 2-ann 2-bob") == "contested"
+  expect holders("0+bob 1/ 2-ann 2-bob") == "contested"
+}

@@ -98,3 +98,24 @@ test "random logs match the model, in any order, and reach every reason" {
 test "any log at all matches the model" (log: Events, pause: Pause) {
   expect outcome(stitch(log, Rules { pause, robot_run: 3 })) == expected_outcome(log, pause, 3)
 }
+
+// Random logs seldom have three or more signs that tie in just the wrong way.
+test "every arrangement of two accounts' signs around a view matches the model" {
+  set_time_limit(120s)
+  signs = ["1", "2", "4", "5"].flat_map(minute => {
+    ["+ann", "-ann", "+bob", "-bob"].map(action => "{minute}{action}")
+  })
+
+  for choice in 0..1 << signs.size {
+    if u32(choice).count_ones() > 5 { continue }
+    var story = "3/"
+    for bit, sign in signs {
+      if ((choice >> bit) & 1) == 1 { story += " {sign}" }
+    }
+
+    log = on_cookie("c", story)
+    for pause in [1m, 2m, 3m] {
+      expect outcome(stitch(log, Rules { pause, robot_run: 3 })) == expected_outcome(log, pause, 3)
+    }
+  }
+}
