@@ -1,5 +1,7 @@
 // These tests run the real main on a simulated machine.
 import server/scenarios { CommandResult, run_command }
+import ./holders { Doubt, JoinReason }
+import ./samples { json_lines, on_cookie }
 
 const laptop = """
   \{"type":"view","time":"2027-01-04T09:00:00Z","cookie":"laptop","page":"/"}
@@ -45,6 +47,14 @@ test "an invalid line stops the run, and is named" with scenarios {
   })
 }
 
+test "an invalid line on standard input is named too" with scenarios {
+  with_tool(() => {
+    message = "visits: standard input, line 3: \"cookie\": is needed\n"
+    expect run_command("", input: "{phone}\n\{\"type\":\"view\"}")
+      == CommandResult { exit_code: 1, stderr: message }
+  })
+}
+
 test "a missing file stops the run" with scenarios {
   with_tool(() => {
     expect run_command("laptop x")
@@ -56,6 +66,62 @@ test "--pause sets the gap that ends a session" with scenarios {
   with_tool(() => {
     expect run_command("laptop --pause 2m").stdout.contains("\n2 page views in 2 sessions,")
     expect run_command("laptop --pause 0s").exit_code == 2
+  })
+}
+
+test "a long pause is 30 minutes by default, to the microsecond" with scenarios {
+  (second_time, sessions) = each(("09:29:59.999999", "1 session"), ("09:30:00", "2 sessions"))
+  line = `{"type":"view","time":"2027-01-04TTIMEZ","cookie":"c","page":"/"}`
+  input = "{line.replace("TIME", "09:00:00")}\n{line.replace("TIME", second_time)}"
+  with_tool(() => {
+    expect run_command("", input: input).stdout.contains("\n2 page views in {sessions},")
+  })
+}
+
+// Each story has one view, at minute 60.
+table Example     | story: Str          | visitor: Str  | wording: Str {
+  signed_in       | "59+ann 60/"        | "account ann" | "signed in since 1970-01-01T00:59:00Z"
+  before_sign_in  | "60/ 61+ann"        | "account ann" | "same sitting as the later sign-in at 1970-01-01T01:01:00Z"
+  before_sign_out | "60/ 62-ann"        | "account ann" | "same sitting as the later sign-out at 1970-01-01T01:02:00Z"
+  still_signed_in | "1+ann 60/"         | "account ann" | "the cookie's only account, not signed out since 1970-01-01T00:01:00Z"
+  only_account    | "60/ 120+ann"       | "account ann" | "the cookie's only account, first seen at 1970-01-01T02:00:00Z"
+  no_sign_in      | "60/"               | "anonymous"   | "nobody signed in"
+  contested       | "59-ann 60/ 61+bob" | "anonymous"   | "two accounts could claim it"
+  shared_cookie   | "0+ann 60/ 120+bob" | "anonymous"   | "several accounts use the cookie, and none was seen in this sitting"
+  signed_out      | "59-ann 60/"        | "anonymous"   | "after a sign-out"
+}
+
+expect Example.all.map(example => example.name)
+  == JoinReason.all.map(reason => reason.name) + Doubt.all.map(doubt => doubt.name)
+
+test "each reason has its wording in the text, and its name in the JSON" with scenarios {
+  example = each(Example.all)
+  input = json_lines(on_cookie("c", example.story))
+  expected = """
+    Session 1: {example.visitor}
+      1970-01-01T01:00:00Z for 0s, 1 page view
+      entry /
+      exit  /
+      1 page view on c: {example.wording}
+
+    1 page view in 1 session, and 0 page views by robots
+
+    """
+  with_tool(() => {
+    expect run_command("", input: input) == CommandResult { stdout: expected }
+    expect run_command("--json", input: input).stdout.contains("\"reason\":\"{example.name}\"")
+  })
+}
+
+test "views with one reason share a line, unless they rest on different sign-ins" with scenarios {
+  with_tool(() => {
+    expect run_command("", input: json_lines(on_cookie("c", "0+ann 1/ 1/ 2+ann 3/"))).stdout
+      .contains("""
+        exit  /
+          2 page views on c: signed in since 1970-01-01T00:00:00Z
+          1 page view on c: signed in since 1970-01-01T00:02:00Z
+
+        """)
   })
 }
 
@@ -82,6 +148,18 @@ test "a page's name can't control the terminal" with scenarios {
 fn polls(count: Size) -> Text {
   line = `{"type":"view","time":"2027-01-04T09:MM:00Z","cookie":"bot","page":"/up"}`
   List.filled_by(count, minute => line.replace("MM", minute.zero_pad(2))).join("\n")
+}
+
+test "an account or a robot can't control the terminal, and --json keeps its name" with scenarios {
+  input = "{laptop.replace("ann", `a\u001bnn`)}\n{polls(10).replace("bot", `b\rot`)}"
+  with_tool(() => {
+    text = run_command("", input: input).stdout
+    expect text.starts_with("Session 1: account a\u{fffd}nn\n")
+    expect text.contains("\nRobot 1: cookie b\u{fffd}ot\n")
+
+    lines = run_command("--json", input: input).stdout
+    expect lines.contains(`"account":"a\u001bnn"`) and lines.contains(`"cookie":"b\rot"`)
+  })
 }
 
 test "ten regular views are a robot's, unless --robot-run says otherwise" with scenarios {

@@ -21,3 +21,23 @@ pub fn on_cookie(cookie: Str, story: Str) -> Events {
 pub fn combined(logs: [Events]) -> Events {
   Events { views: logs.flat_map(log => log.views), signs: logs.flat_map(log => log.signs) }
 }
+
+// Writes the events as the command reads them. Their texts must need no escapes.
+pub fn json_lines(log: Events) -> Text {
+  views = log.views.map(view => {
+    `{"type":"view","time":"TIME","cookie":"COOKIE","page":"PAGE"}`
+      .replace("TIME", "{view.time}")
+      .replace("COOKIE", view.cookie)
+      .replace("PAGE", view.page)
+  })
+
+  signs = log.signs.map(sign => {
+    `{"type":"TYPE","time":"TIME","cookie":"COOKIE","account":"ACCOUNT"}`
+      .replace("TYPE", if sign.is_in { "sign_in" } else { "sign_out" })
+      .replace("TIME", "{sign.time}")
+      .replace("COOKIE", sign.cookie)
+      .replace("ACCOUNT", sign.account)
+  })
+
+  (views + signs).join("\n")
+}

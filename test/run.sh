@@ -27,3 +27,27 @@ expect_text err 'no such file or folder'
 
 expect_exit 0 "$PROGRAM" --help
 expect_text out usage
+
+# Each of these runs a command whose output can't be written.
+to_full_disk() { "$@" > /dev/full; }
+to_closed_output() { "$@" >&-; }
+to_closed_pipe() {
+  # The pipe is first opened for reading too, so that opening it for writing doesn't wait.
+  rm -f pipe && mkfifo pipe
+  (exec 3<> pipe 4> pipe 3<&-; exec "$@" >&4)
+}
+
+# A short report is lost when it's flushed at the end, and a long one while it's being written.
+seq 3000 | sed 's|.*|{"type":"view","time":"2027-01-04T09:00:00Z","cookie":"c&","page":"/"}|' > long
+for log in in long; do
+  for format in '' --json; do
+    expect_exit 3 to_full_disk "$PROGRAM" $format $log
+    expect_text err 'visits: the output is incomplete: "standard output": the disk is full'
+
+    expect_exit 3 to_closed_output "$PROGRAM" $format $log
+    expect_text err 'visits: the output is incomplete'
+
+    expect_exit 141 to_closed_pipe "$PROGRAM" $format $log
+    [ ! -s err ] || { echo "expected no message for a closed pipe, but got: $(cat err)"; exit 1; }
+  done
+done
