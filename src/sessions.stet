@@ -30,11 +30,33 @@ pub spec fn is_unbroken(views: [HeldView], pause: Pause) -> Bool {
   every at in 1..views.size { 0s <= views[at].view.time - views[at - 1].view.time < pause }
 }
 
+// No view in one is within a pause of a view in the other.
+pub spec fn are_far_apart(a: [HeldView], b: [HeldView], pause: Pause) -> Bool {
+  every first in a {
+    every second in b {
+      second.view.time - first.view.time >= pause or first.view.time - second.view.time >= pause
+    }
+  }
+}
+
+// A visitor only has two sessions if there's a long pause between them.
+pub spec fn are_cut_only_at_pauses(sessions: [Session], pause: Pause) -> Bool {
+  every j in 0..sessions.size {
+    every i in 0..j {
+      sessions[i].visitor() != sessions[j].visitor()
+        or are_far_apart(sessions[i].views, sessions[j].views, pause)
+    }
+  }
+}
+
 fn cut_at_pauses(views: [HeldView], pause: Pause) -> List<Session> {
   proved require every held in views { held.visitor() == views[0].visitor() }
-  proved require every at in 1..views.size { views[at - 1].view.time <= views[at].view.time }
+  proved require every j in 0..views.size {
+    every i in 0..j { views[i].view.time <= views[j].view.time }
+  }
 
   claim every session in result { is_unbroken(session.views, pause) }
+  claim are_cut_only_at_pauses(result, pause)
   claim every session in result {
     every held in session.views { views.has(held) }
   }
@@ -46,6 +68,13 @@ fn cut_at_pauses(views: [HeldView], pause: Pause) -> List<Session> {
   var sessions = List<Session>(), start = 0
   for at in 0..views.size {
     invariant start <= at and (at < views.size or start == at)
+    invariant are_cut_only_at_pauses(sessions, pause)
+    invariant every session in sessions {
+      every held in session.views {
+        every later in start..views.size { views[later].view.time - held.view.time >= pause }
+      }
+    }
+
     invariant is_unbroken(views[start..min(at + 1, views.size)], pause)
     invariant every view: View {
       times_in(sessions, view) == views[..start].count(held => held.view == view)
@@ -68,6 +97,7 @@ pub fn cut(take views: List<HeldView>, pause: Pause) -> List<Session> {
   }
 
   claim every session in result { is_unbroken(session.views, pause) }
+  claim are_cut_only_at_pauses(result, pause)
   claim every session in result {
     every held in session.views { (old views).has(held) }
   }
@@ -78,6 +108,11 @@ pub fn cut(take views: List<HeldView>, pause: Pause) -> List<Session> {
   spec groups = by_visitor.entry_list()
   for at, visitor in by_visitor.keys() {
     invariant every session in sessions { is_unbroken(session.views, pause) }
+    invariant are_cut_only_at_pauses(sessions, pause)
+    invariant every session in sessions {
+      every later in at..groups.size { session.visitor() != groups[later].key }
+    }
+
     invariant every session in sessions {
       every held in session.views { views.has(held) }
     }

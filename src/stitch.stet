@@ -20,6 +20,7 @@ fn stitch_sorted(views: [View], signs: [Sign], rules: Rules) -> Report {
 
   claim every view: View { times_reported(result, view) == views.count_of(view) }
   claim every session in result.sessions { sessions.is_unbroken(session.views, rules.pause) }
+  claim sessions.are_cut_only_at_pauses(result.sessions, rules.pause)
   claim every session in result.sessions {
     every each in session.views { holders.is_fair(each, signs, rules.pause) }
   }
@@ -38,6 +39,9 @@ pub fn stitch(take log: Events, rules: Rules) -> Report {
 
   // No session runs across a long pause.
   claim every session in result.sessions { sessions.is_unbroken(session.views, rules.pause) }
+
+  // A visitor's activity is cut nowhere else, so visits aren't counted twice.
+  claim sessions.are_cut_only_at_pauses(result.sessions, rules.pause)
 
   // Nobody is given views from someone else's turn at a computer.
   claim every session in result.sessions {
