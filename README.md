@@ -98,11 +98,13 @@ handed to the printer, for any run that finishes:
   no other at that instant, a view there is that account's, or is `contested` or a robot's. It never
   goes to the next person.
 - A session's views are in order of time, with no long pause between them.
-- An account's views are cut nowhere else: two of them in different sessions are a long pause apart.
+- A person's activity is cut nowhere else: two of their views in different sessions are a long pause
+  apart. A person is an account, on any cookies, or else whoever browses anonymously on one cookie
+  with no sign-in or sign-out in between. A session never holds two people.
 
 These are only tested:
-- Which views are a robot's, which reason a view gets, and where anonymous sessions are cut. They're
-  compared with a plain model of the rules above, on thousands of random logs.
+- Which views are a robot's, and which reason a view gets. They're compared with a plain model of
+  the rules above, on thousands of random logs.
 - Reading the lines, printing both reports, and each session's entry page, exit page and duration.
 - That the built program recovers the true visits from a made-up log of 120,000 lines, and prints the
   same when it's shuffled.

@@ -41,3 +41,38 @@ pub fn Events.add_line(edit self, line: [u8]) {
     :sign_out(fields) => @signs.push(fields.sign(is_in: false))
   }
 }
+
+// In sorted views, each cookie has just one run, which holds all of its views.
+pub proof fn cookies_are_whole(views: [View]) {
+  require views.is_sorted()
+  decreases views.size
+
+  spec runs = views.chunks_by(view => view.cookie)
+  claim every j in 0..runs.size {
+    every i in 0..j { runs[i][0].cookie != runs[j][0].cookie }
+  }
+
+  claim every run in runs {
+    identical(run, views.filter(view => view.cookie == run[0].cookie))
+  }
+
+  if views.size > 0 {
+    end = runs[0].size
+    cookie = views[0].cookie
+    rest = views[end..]
+    later_runs = rest.chunks_by(view => view.cookie)
+    prove identical(runs, [views[..end]] + later_runs)
+    prove every view in views[..end] { view.cookie == cookie }
+    prove end == views.size or views[end].cookie != cookie
+    prove every view in rest { view.cookie != cookie }
+    cookies_are_whole(rest)
+    prove every run in later_runs { run[0].cookie != cookie }
+    prove identical(views.filter(view => view.cookie == cookie), views[..end])
+    prove every run in later_runs {
+      identical(
+        views.filter(view => view.cookie == run[0].cookie),
+        rest.filter(view => view.cookie == run[0].cookie),
+      )
+    }
+  }
+}

@@ -34,6 +34,25 @@ pub fn HeldView.visitor(self) -> Visitor {
   }
 }
 
+// Both views are joined to one account, or both are anonymous and on one cookie, where nobody
+// signed in or out between them.
+pub spec fn is_same_person(a: HeldView, b: HeldView, signs: [Sign]) -> Bool {
+  match (a.holder, b.holder) {
+    (:known(_, first), :known(_, second)) => first.account == second.account
+    (:unknown(_), :unknown(_)) => a.view.cookie == b.view.cookie and every sign in signs {
+      sign.cookie != a.view.cookie or (sign.time <= a.view.time) == (sign.time <= b.view.time)
+    }
+    else => false
+  }
+}
+
+// Two of the views have one visitor exactly when they're the same person's.
+pub spec fn tells_people_apart(views: [HeldView], signs: [Sign]) -> Bool {
+  every a in views {
+    every b in views { (a.visitor() == b.visitor()) == is_same_person(a, b, signs) }
+  }
+}
+
 // The sign is the last thing that anyone did to the view's cookie, less than a pause before it.
 spec fn is_freshly_signed_in(sign: Sign, view: View, signs: [Sign], pause: Pause) -> Bool {
   sign.is_in
@@ -84,6 +103,11 @@ spec fn History.is_of(self, cookie: Id, signs: [Sign], pause: Pause) -> Bool {
     and every sign in @signs {
       every start in @sittings.starts { sign.time >= start or start - sign.time >= pause }
     }
+}
+
+spec fn History.is_turn_of(self, held: HeldView) -> Bool {
+  held.turn <= @signs.size
+    and every at, sign in @signs { (at < held.turn) == (sign.time <= held.view.time) }
 }
 
 fn History.new(views: [View], take signs: List<Sign>, pause: Pause) -> History {
@@ -149,6 +173,7 @@ fn History.holder_from_afar(self, turn: Size) -> Holder {
 
 fn History.attribute(self, view: View) -> HeldView {
   claim result.view == view
+  claim if @signs.map(sign => sign.time).is_sorted() { @is_turn_of(result) }
   claim every signs: List<Sign>, pause: Pause {
     if @is_of(view.cookie, signs, pause) { is_fair(result, signs, pause) }
   }
@@ -160,6 +185,10 @@ fn History.attribute(self, view: View) -> HeldView {
 
 fn History.attribute_all(self, views: [View]) -> List<HeldView> {
   claim result.map(held => held.view) == views
+  claim if @signs.map(sign => sign.time).is_sorted() {
+    every held in result { @is_turn_of(held) }
+  }
+
   claim every signs: List<Sign>, pause: Pause {
     every held in result {
       if @is_of(held.view.cookie, signs, pause) { is_fair(held, signs, pause) }
@@ -175,13 +204,19 @@ pub fn attribute(views: [View], signs: [Sign], pause: Pause) -> List<HeldView> {
 
   claim result.map(held => held.view) == views
   claim every each in result { is_fair(each, signs, pause) }
+  claim tells_people_apart(result, signs)
 
   signs_by_cookie = signs.group_by(sign => sign.cookie)
   var held = List<HeldView>()
   cookies = views.chunks_by(view => view.cookie)
+  proof events.cookies_are_whole(views)
   for at, on_cookie in cookies {
     invariant held.map(each => each.view) == cookies[..at].flat_map(chunk => chunk)
     invariant every each in held { is_fair(each, signs, pause) }
+    invariant tells_people_apart(held, signs)
+    invariant every each in held {
+      every later in at..cookies.size { each.view.cookie != cookies[later][0].cookie }
+    }
 
     cookie = on_cookie[0].cookie
     own_signs = signs_by_cookie.get(cookie) else []
@@ -190,7 +225,15 @@ pub fn attribute(views: [View], signs: [Sign], pause: Pause) -> List<HeldView> {
     history = History(on_cookie, own_signs, pause)
     prove history.is_of(cookie, signs, pause)
     prove every view in on_cookie { view.cookie == cookie }
-    held.append(history.attribute_all(on_cookie))
+    attributed = history.attribute_all(on_cookie)
+    prove every each in attributed { each.view.cookie == cookie and history.is_turn_of(each) }
+    prove every a in attributed {
+      every b in attributed { (a.visitor() == b.visitor()) == is_same_person(a, b, signs) }
+    } by {
+      turns_tell_people_apart(history, a, b, signs, pause)
+    }
+
+    held.append(attributed)
   }
 
   held
@@ -200,4 +243,22 @@ proof fn filter_is_sorted(signs: [Sign], cookie: Id) {
   require signs.is_sorted()
 
   claim signs.filter(sign => sign.cookie == cookie).is_sorted()
+}
+
+proof fn turns_tell_people_apart(
+  history: History,
+  a: HeldView,
+  b: HeldView,
+  signs: [Sign],
+  pause: Pause,
+) {
+  require history.is_of(a.view.cookie, signs, pause), a.view.cookie == b.view.cookie
+  require history.is_turn_of(a), history.is_turn_of(b)
+
+  claim (a.visitor() == b.visitor()) == is_same_person(a, b, signs)
+
+  if a.turn != b.turn {
+    between = history.signs[min(a.turn, b.turn)]
+    prove signs.has(between) and (between.time <= a.view.time) != (between.time <= b.view.time)
+  }
 }

@@ -1,6 +1,6 @@
 // The whole job, from events to sessions.
 import ./events { Events, Sign, View }
-import ./holders
+import ./holders { is_same_person }
 import ./pauses { Pause }
 import ./robots { Robot, RunLength }
 import ./sessions { Session }
@@ -15,12 +15,29 @@ spec fn times_reported(report: Report, view: View) -> Int {
   sessions.times_in(report.sessions, view) + robots.times_in(report.robots, view)
 }
 
+// A session is one person's, and they only have another after a long pause.
+spec fn counts_each_visit_once(visits: [Session], signs: [Sign], pause: Pause) -> Bool {
+  every i, first in visits {
+    every j, second in visits {
+      every a in first.views {
+        every b in second.views {
+          if i == j {
+            is_same_person(a, b, signs)
+          } else {
+            not is_same_person(a, b, signs) or (a.view.time - b.view.time).abs() >= pause
+          }
+        }
+      }
+    }
+  }
+}
+
 fn stitch_sorted(views: [View], signs: [Sign], rules: Rules) -> Report {
   proved require signs.is_sorted()
 
   claim every view: View { times_reported(result, view) == views.count_of(view) }
   claim every session in result.sessions { sessions.is_unbroken(session.views, rules.pause) }
-  claim sessions.are_cut_only_at_pauses(result.sessions, rules.pause)
+  claim counts_each_visit_once(result.sessions, signs, rules.pause)
   claim every session in result.sessions {
     every each in session.views { holders.is_fair(each, signs, rules.pause) }
   }
@@ -40,8 +57,8 @@ pub fn stitch(take log: Events, rules: Rules) -> Report {
   // No session runs across a long pause.
   claim every session in result.sessions { sessions.is_unbroken(session.views, rules.pause) }
 
-  // A visitor's activity is cut nowhere else, so visits aren't counted twice.
-  claim sessions.are_cut_only_at_pauses(result.sessions, rules.pause)
+  // A session is one person's, and their activity is cut nowhere else.
+  claim counts_each_visit_once(result.sessions, old log.signs, rules.pause)
 
   // Nobody is given views from someone else's turn at a computer.
   claim every session in result.sessions {
