@@ -101,10 +101,12 @@ handed to the printer, for any run that finishes:
 - A person's activity is cut nowhere else: two of their views in different sessions are a long pause
   apart. A person is an account, on any cookies, or else whoever browses anonymously on one cookie
   with no sign-in or sign-out in between. A session never holds two people.
+- A view is set aside exactly when it's in an evenly spaced run, as "Robots" above says. Each robot's
+  views are from one cookie.
 
 These are only tested:
-- Which views are a robot's, and which reason a view gets. They're compared with a plain model of
-  the rules above, on thousands of random logs.
+- Which reason a view gets. That's compared with a plain model of the rules above, on thousands of
+  random logs.
 - Reading the lines, printing both reports, and each session's entry page, exit page and duration.
 - That the built program recovers the true visits from a made-up log of 120,000 lines, and prints the
   same when it's shuffled.

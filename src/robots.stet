@@ -1,5 +1,7 @@
 // Finds traffic with a robot's regular rhythm.
-import ./events { View }
+import ./events { Id, View }
+
+part proofs/robots
 
 // How many evenly spaced beats in a row make a robot. A beat is an instant with any views on a
 // cookie. It takes three to have two gaps to compare.
@@ -24,18 +26,96 @@ pub spec fn Traffic.times_in(self, view: View) -> Int {
   @human.count_of(view) + times_in(@robots, view)
 }
 
+spec fn times_of(views: [View]) -> [Moment] { views.map(view => view.time) }
+
+// The instants at which a cookie has any views, in order.
+spec fn beats_of(cookie: Id, views: [View]) -> [Moment] {
+  times_of(views.filter(view => view.cookie == cookie)).sorted().deduped()
+}
+
+spec fn gap_after(at: Int, beats: [Moment]) -> Int {
+  if 0 <= at < beats.size - 1 { beats[at + 1].micros() - beats[at].micros() } else { 0 }
+}
+
+// No gap in this run of beats exceeds another by more than a tenth of it, or by more than 5
+// seconds.
+spec fn is_even_run(beats: [Moment], start: Int, length: Int) -> Bool {
+  every a in start..start + length - 1 {
+    every b in start..start + length - 1 {
+      excess = gap_after(a, beats) - gap_after(b, beats)
+      10 * excess <= gap_after(b, beats) and excess <= 5_000_000
+    }
+  }
+}
+
+spec fn is_in_even_run(at: Int, beats: [Moment], length: Int) -> Bool {
+  any start in 0..beats.size - length + 1 {
+    start <= at < start + length and is_even_run(beats, start, length)
+  }
+}
+
+// The view is among `run_length` evenly spaced beats in a row on its cookie.
+pub spec fn has_rhythm(view: View, views: [View], run_length: RunLength) -> Bool {
+  opaque
+  beats = beats_of(view.cookie, views)
+  any at in 0..beats.size {
+    beats[at] == view.time and is_in_even_run(at, beats, run_length)
+  }
+}
+
+// What's set aside has a rhythm in these views, and what's kept has none.
+pub spec fn Traffic.follows_rhythm(self, views: [View], run_length: RunLength) -> Bool {
+  (every view in @human { not has_rhythm(view, views, run_length) }) and every robot in @robots {
+    every view in robot.views {
+      view.cookie == robot.views[0].cookie and has_rhythm(view, views, run_length)
+    }
+  }
+}
+
 fn is_regular(shortest_gap: Duration, longest_gap: Duration) -> Bool {
   longest_gap - shortest_gap <= min(shortest_gap / 10, max_jitter)
 }
 
+spec fn is_least(least: Duration, values: [Duration], start: Int, width: Int) -> Bool {
+  0 <= start <= values.size - width
+    and (every at in start..start + width { least <= values[at] })
+    and any at in start..start + width { least == values[at] }
+}
+
 // Returns the least of each `width` values in a row, in a time that doesn't grow with `width`.
 fn sliding_minimums(values: [Duration], width: Int) -> List<Duration> {
+  proved require width >= 1
+
+  claim result.size == max(values.size - width + 1, 0)
+  claim every start, least in result { is_least(least, values, start, width) }
+
   var minimums = List<Duration>()
   var rising = Deque<Int>()  // The positions whose values are below all that follow them so far.
   for at, value in values {
-    while rising.last() is some(last) and values[last] >= value { _ = rising.pop_back() }
+    invariant minimums.size == max(at - width + 1, 0)
+    invariant every start, least in minimums { is_least(least, values, start, width) }
+    invariant are_rising(rising.items(), values, max(at - width, 0), at)
+    invariant at == 0 or rising.items().last() == at - 1
+
+    while rising.last() is some(last) and values[last] >= value {
+      invariant are_rising(rising.items(), values, max(at - width, 0), at)
+      invariant every skipped in max(at - width, 0)..at {
+        values[skipped] >= value or rising.items().last() is some(top) and skipped <= top
+      }
+
+      _ = rising.pop_back()
+    }
+
     rising.push_back(at)
     if rising[0] <= at - width { _ = rising.pop_front() }
+    prove are_rising(rising.items(), values, max(at - width + 1, 0), at + 1)
+    prove rising.items().last() == at
+    prove every inside in max(at - width + 1, 0)..at + 1 {
+      values[rising[0]] <= values[inside]
+    } by {
+      first_is_least(rising.items(), values, max(at - width + 1, 0), at + 1, inside)
+    }
+
     if at >= width - 1 { minimums.push(values[rising[0]]) }
   }
 
@@ -44,6 +124,11 @@ fn sliding_minimums(values: [Duration], width: Int) -> List<Duration> {
 
 // Says, for each beat, whether it's among `run_length` in a row that are regular.
 fn mark_regular(beats: [Moment], run_length: RunLength) -> List<Bool> {
+  proved require beats.is_sorted()
+
+  claim result.size == beats.size
+  claim every at, mark in result { mark == is_in_even_run(at, beats, run_length) }
+
   var marks = List.filled(beats.size, false), marked_until = 0
   if beats.size < run_length { return marks }
 
@@ -51,6 +136,15 @@ fn mark_regular(beats: [Moment], run_length: RunLength) -> List<Bool> {
   shortest = sliding_minimums(gaps, run_length - 1)
   longest = sliding_minimums(gaps.map(gap => -gap), run_length - 1).map(gap => -gap)
   for start in 0..shortest.size {
+    invariant marks.size == beats.size and marked_until <= min(start + run_length, beats.size)
+    invariant every at in start..marked_until { marks[at] }
+    invariant every at, mark in marks {
+      mark == any earlier in 0..start {
+        earlier <= at < earlier + run_length and is_even_run(beats, earlier, run_length)
+      }
+    }
+
+    prove is_regular(shortest[start], longest[start]) == is_even_run(beats, start, run_length)
     if is_regular(shortest[start], longest[start]) {
       marks[max(start, marked_until)..start + run_length].fill(true)
       marked_until = start + run_length
@@ -60,23 +154,73 @@ fn mark_regular(beats: [Moment], run_length: RunLength) -> List<Bool> {
   marks
 }
 
+fn find_beat(time: Moment, beats: [Moment]) -> Int {
+  claim if beats.is_sorted() and beats.has(time) { beats.get(result) == time }
+
+  beats.partition_point(beat => beat < time)
+}
+
+// Says, for each of one cookie's views, whether it's a robot's.
+fn mark_views(views: [View], run_length: RunLength) -> List<Bool> {
+  proved require views.is_sorted(), every view in views { view.cookie == views[0].cookie }
+
+  claim result.size == views.size
+  claim every log: List<View> {
+    if are_a_cookie_of(views, log) {
+      every at, view in views { result[at] == has_rhythm(view, log, run_length) }
+    }
+  }
+
+  var beats: List<Moment> = views.map(view => view.time)
+  prove identical(beats, times_of(views))
+  beats.dedup()
+  marks = mark_regular(beats, run_length)
+  is_robot = views.map(view => marks[find_beat(view.time, beats)])
+  prove every log: List<View> {
+    if are_a_cookie_of(views, log) {
+      every at, view in views { is_robot[at] == has_rhythm(view, log, run_length) }
+    }
+  } by {
+    prove every at, view in views { is_robot[at] == has_rhythm(view, log, run_length) } by {
+      beat = find_beat(view.time, beats)
+      prove is_robot[at] == marks[beat]
+      prove beats.has(view.time) and beats.is_sorted()
+      prove beat < beats.size and beats[beat] == view.time
+      beat_decides(view, beat, views, log, run_length)
+    }
+  }
+
+  is_robot
+}
+
 // Adds one cookie's views. Only the regular stretches are set aside, so a person who leaves a page
 // refreshing itself keeps the rest of their visit.
 fn Traffic.add_cookie(edit self, views: [View], run_length: RunLength) {
+  proved require views.is_sorted(), every view in views { view.cookie == views[0].cookie }
+
   claim every view: View {
     @times_in(view) == old @times_in(view) + views.count_of(view)
   }
 
-  var beats: List<Moment> = views.map(view => view.time)
-  beats.dedup()
-  marks = mark_regular(beats, run_length)
-  is_robot = views.map(view => marks[beats.partition_point(beat => beat < view.time)])
+  claim every log: List<View> {
+    if are_a_cookie_of(views, log) and (old self).follows_rhythm(log, run_length) {
+      @follows_rhythm(log, run_length)
+    }
+  }
 
+  is_robot = mark_views(views, run_length)
   var start = 0
   for at in 0..views.size {
     invariant start <= at and (at < views.size or start == at)
     invariant every view: View {
       @times_in(view) == old @times_in(view) + views[..start].count_of(view)
+    }
+
+    invariant every inside in start..min(at + 1, views.size) { is_robot[inside] == is_robot[start] }
+    invariant every log: List<View> {
+      if are_a_cookie_of(views, log) and (old self).follows_rhythm(log, run_length) {
+        @follows_rhythm(log, run_length)
+      }
     }
 
     end = at + 1
@@ -96,14 +240,18 @@ pub fn set_aside(views: [View], run_length: RunLength) -> Traffic {
   require views.is_sorted()
 
   claim every view: View { result.times_in(view) == views.count_of(view) }
+  claim result.follows_rhythm(views, run_length)
 
   var traffic = Traffic {}
   cookies = views.chunks_by(view => view.cookie)
+  proof events.cookies_are_whole(views)
   for at, on_cookie in cookies {
+    invariant traffic.follows_rhythm(views, run_length)
     invariant every view: View {
       traffic.times_in(view) == cookies[..at].sum(chunk => chunk.count_of(view))
     }
 
+    prove are_a_cookie_of(on_cookie, views)
     traffic.add_cookie(on_cookie, run_length)
   }
 
@@ -114,8 +262,4 @@ pub fn set_aside(views: [View], run_length: RunLength) -> Traffic {
   }
 
   traffic
-}
-
-proof fn count_by_chunks(chunks: [[View]], view: View) {
-  claim chunks.sum(chunk => chunk.count_of(view)) == chunks.flat_map(chunk => chunk).count_of(view)
 }

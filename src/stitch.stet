@@ -2,7 +2,7 @@
 import ./events { Events, Sign, View }
 import ./holders { is_same_person }
 import ./pauses { Pause }
-import ./robots { Robot, RunLength }
+import ./robots { Robot, RunLength, has_rhythm }
 import ./sessions { Session }
 
 pub data Rules { pause: Pause, robot_run: RunLength }
@@ -32,10 +32,23 @@ spec fn counts_each_visit_once(visits: [Session], signs: [Sign], pause: Pause) -
   }
 }
 
+// A robot is one cookie's views that have a rhythm, and no view in a session has one.
+spec fn sets_aside_just_robots(report: Report, views: [View], run_length: RunLength) -> Bool {
+  (every session in report.sessions {
+    every held in session.views { not has_rhythm(held.view, views, run_length) }
+  })
+    and every robot in report.robots {
+      every view in robot.views {
+        view.cookie == robot.views[0].cookie and has_rhythm(view, views, run_length)
+      }
+    }
+}
+
 fn stitch_sorted(views: [View], signs: [Sign], rules: Rules) -> Report {
   proved require signs.is_sorted()
 
   claim every view: View { times_reported(result, view) == views.count_of(view) }
+  claim sets_aside_just_robots(result, views, rules.robot_run)
   claim every session in result.sessions { sessions.is_unbroken(session.views, rules.pause) }
   claim counts_each_visit_once(result.sessions, signs, rules.pause)
   claim every session in result.sessions {
@@ -54,6 +67,9 @@ pub fn stitch(take log: Events, rules: Rules) -> Report {
     times_reported(result, view) == (old log.views).count_of(view)
   }
 
+  // A view is set aside exactly when it's part of a regular rhythm.
+  claim sets_aside_just_robots(result, old log.views, rules.robot_run)
+
   // No session runs across a long pause.
   claim every session in result.sessions { sessions.is_unbroken(session.views, rules.pause) }
 
@@ -68,6 +84,7 @@ pub fn stitch(take log: Events, rules: Rules) -> Report {
   // A log has only one sorted order, so the order of its lines is forgotten here.
   log.views.sort()
   log.signs.sort()
+  proof robots.rhythm_ignores_order(log.views, old log.views, rules.robot_run)
   stitch_sorted(log.views, log.signs, rules)
 }
 
