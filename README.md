@@ -103,10 +103,10 @@ handed to the printer, for any run that finishes:
   with no sign-in or sign-out in between. A session never holds two people.
 - A view is set aside exactly when it's in an evenly spaced run, as "Robots" above says. Each robot's
   views are from one cookie.
+- Every view in a session has the holder and the reason that the table above gives it, and a join
+  rests on the sign-in or sign-out that the table names.
 
 These are only tested:
-- Which reason a view gets. That's compared with a plain model of the rules above, on thousands of
-  random logs.
 - Reading the lines, printing both reports, and each session's entry page, exit page and duration.
 - That the built program recovers the true visits from a made-up log of 120,000 lines, and prints the
   same when it's shuffled.

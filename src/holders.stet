@@ -1,6 +1,9 @@
 // Works out who held a cookie when each page was viewed.
 import ./events { Id, Sign, View }
+import ./evidence { Trail, is_justified, times_of, trail_of }
 import ./pauses { Pause, Sittings }
+
+part proofs/holders
 
 // Why a view is joined to an account. A report ends each phrase with the time of the evidence.
 pub table JoinReason | phrase: Str {
@@ -91,6 +94,10 @@ pub spec fn is_fair(held: HeldView, signs: [Sign], pause: Pause) -> Bool {
 
 // What's known about one cookie. Its signs are in order, with no repeats.
 type History { signs: List<Sign>, sittings: Sittings, is_shared: Bool }
+  claim every j in 0..@signs.size {
+    every i in 0..j { @signs[i] < @signs[j] }
+  }
+  claim every sign in @signs { sign.cookie == @signs[0].cookie }
 
 // The history has just this cookie's signs, in order, and none is cut off from what soon follows
 // it.
@@ -111,8 +118,9 @@ spec fn History.is_turn_of(self, held: HeldView) -> Bool {
 }
 
 fn History.new(views: [View], take signs: List<Sign>, pause: Pause) -> History {
-  proved require signs.is_sorted()
+  proved require signs.is_sorted(), every sign in signs { sign.cookie == signs[0].cookie }
 
+  claim result.tells_of(Trail { signs: old signs, times: times_of(views, old signs), pause })
   claim every sign in result.signs { (old signs).has(sign) }
   claim every sign in old signs { result.signs.has(sign) }
   claim result.signs.is_sorted()
@@ -122,6 +130,9 @@ fn History.new(views: [View], take signs: List<Sign>, pause: Pause) -> History {
 
   signs.dedup()
   times: List<Moment> = views.map(view => view.time) + signs.map(sign => sign.time)
+  prove every time in times { times_of(views, old signs).has(time) }
+  prove every time in times_of(views, old signs) { times.has(time) }
+  proof pauses.only_members_matter(times, times_of(views, old signs), pause)
   is_shared = signs.any(sign => sign.account != signs[0].account)
   History { signs, sittings: Sittings(times, pause), is_shared }
 }
@@ -173,7 +184,13 @@ fn History.holder_from_afar(self, turn: Size) -> Holder {
 
 fn History.attribute(self, view: View) -> HeldView {
   claim result.view == view
-  claim if @signs.map(sign => sign.time).is_sorted() { @is_turn_of(result) }
+  claim @is_turn_of(result)
+  claim every trail: Trail {
+    if @tells_of(trail) { trail.justifies(result.holder, view.time) }
+  } by {
+    holder_is_justified(self, view, result.turn, trail)
+  }
+
   claim every signs: List<Sign>, pause: Pause {
     if @is_of(view.cookie, signs, pause) { is_fair(result, signs, pause) }
   }
@@ -185,8 +202,11 @@ fn History.attribute(self, view: View) -> HeldView {
 
 fn History.attribute_all(self, views: [View]) -> List<HeldView> {
   claim result.map(held => held.view) == views
-  claim if @signs.map(sign => sign.time).is_sorted() {
-    every held in result { @is_turn_of(held) }
+  claim every held in result { @is_turn_of(held) }
+  claim every trail: Trail {
+    if @tells_of(trail) {
+      every held in result { trail.justifies(held.holder, held.view.time) }
+    }
   }
 
   claim every signs: List<Sign>, pause: Pause {
@@ -204,6 +224,7 @@ pub fn attribute(views: [View], signs: [Sign], pause: Pause) -> List<HeldView> {
 
   claim result.map(held => held.view) == views
   claim every each in result { is_fair(each, signs, pause) }
+  claim every each in result { is_justified(each, views, signs, pause) }
   claim tells_people_apart(result, signs)
 
   signs_by_cookie = signs.group_by(sign => sign.cookie)
@@ -213,6 +234,7 @@ pub fn attribute(views: [View], signs: [Sign], pause: Pause) -> List<HeldView> {
   for at, on_cookie in cookies {
     invariant held.map(each => each.view) == cookies[..at].flat_map(chunk => chunk)
     invariant every each in held { is_fair(each, signs, pause) }
+    invariant every each in held { is_justified(each, views, signs, pause) }
     invariant tells_people_apart(held, signs)
     invariant every each in held {
       every later in at..cookies.size { each.view.cookie != cookies[later][0].cookie }
@@ -225,7 +247,9 @@ pub fn attribute(views: [View], signs: [Sign], pause: Pause) -> List<HeldView> {
     history = History(on_cookie, own_signs, pause)
     prove history.is_of(cookie, signs, pause)
     prove every view in on_cookie { view.cookie == cookie }
+    prove history.tells_of(trail_of(cookie, views, signs, pause))
     attributed = history.attribute_all(on_cookie)
+    prove every each in attributed { is_justified(each, views, signs, pause) }
     prove every each in attributed { each.view.cookie == cookie and history.is_turn_of(each) }
     prove every a in attributed {
       every b in attributed { (a.visitor() == b.visitor()) == is_same_person(a, b, signs) }
@@ -237,28 +261,4 @@ pub fn attribute(views: [View], signs: [Sign], pause: Pause) -> List<HeldView> {
   }
 
   held
-}
-
-proof fn filter_is_sorted(signs: [Sign], cookie: Id) {
-  require signs.is_sorted()
-
-  claim signs.filter(sign => sign.cookie == cookie).is_sorted()
-}
-
-proof fn turns_tell_people_apart(
-  history: History,
-  a: HeldView,
-  b: HeldView,
-  signs: [Sign],
-  pause: Pause,
-) {
-  require history.is_of(a.view.cookie, signs, pause), a.view.cookie == b.view.cookie
-  require history.is_turn_of(a), history.is_turn_of(b)
-
-  claim (a.visitor() == b.visitor()) == is_same_person(a, b, signs)
-
-  if a.turn != b.turn {
-    between = history.signs[min(a.turn, b.turn)]
-    prove signs.has(between) and (between.time <= a.view.time) != (between.time <= b.view.time)
-  }
 }

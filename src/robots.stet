@@ -28,9 +28,21 @@ pub spec fn Traffic.times_in(self, view: View) -> Int {
 
 spec fn times_of(views: [View]) -> [Moment] { views.map(view => view.time) }
 
-// The instants at which a cookie has any views, in order.
+// Each of the times once, in order.
+spec fn in_order(times: [Moment]) -> [Moment] {
+  decreases times.size
+  claim result.strictly_sorted((a, b) => a < b)
+  claim every time in result { times.has(time) }
+  claim every time in times { result.has(time) }
+
+  last = times.last() else return []
+  others = in_order(times[..times.size - 1])
+  others.filter(time => time < last) + [last] + others.filter(time => time > last)
+}
+
+// The instants at which a cookie has any views.
 spec fn beats_of(cookie: Id, views: [View]) -> [Moment] {
-  times_of(views.filter(view => view.cookie == cookie)).sorted().deduped()
+  in_order(times_of(views.filter(view => view.cookie == cookie)))
 }
 
 spec fn gap_after(at: Int, beats: [Moment]) -> Int {

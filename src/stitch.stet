@@ -1,5 +1,6 @@
 // The whole job, from events to sessions.
 import ./events { Events, Sign, View }
+import ./evidence { have_same_items, is_justified }
 import ./holders { is_same_person }
 import ./pauses { Pause }
 import ./robots { Robot, RunLength, has_rhythm }
@@ -44,11 +45,24 @@ spec fn sets_aside_just_robots(report: Report, views: [View], run_length: RunLen
     }
 }
 
+spec fn human_views(views: [View], rules: Rules) -> [View] {
+  views.filter(view => not has_rhythm(view, views, rules.robot_run))
+}
+
+spec fn gives_true_reasons(visits: [Session], views: [View], signs: [Sign], rules: Rules) -> Bool {
+  every session in visits {
+    every held in session.views {
+      is_justified(held, human_views(views, rules), signs, rules.pause)
+    }
+  }
+}
+
 fn stitch_sorted(views: [View], signs: [Sign], rules: Rules) -> Report {
   proved require signs.is_sorted()
 
   claim every view: View { times_reported(result, view) == views.count_of(view) }
   claim sets_aside_just_robots(result, views, rules.robot_run)
+  claim gives_true_reasons(result.sessions, views, signs, rules)
   claim every session in result.sessions { sessions.is_unbroken(session.views, rules.pause) }
   claim counts_each_visit_once(result.sessions, signs, rules.pause)
   claim every session in result.sessions {
@@ -58,6 +72,15 @@ fn stitch_sorted(views: [View], signs: [Sign], rules: Rules) -> Report {
   // Robots go first, so that a page which refreshes itself can't link two people's sittings.
   traffic = robots.set_aside(views, rules.robot_run)
   held = holders.attribute(traffic.human, signs, rules.pause)
+  spec human = human_views(views, rules)
+  prove have_same_items(traffic.human, human) by {
+    robots.people_are_kept(traffic, views, rules.robot_run)
+  }
+
+  prove every each in held { is_justified(each, human, signs, rules.pause) } by {
+    evidence.only_members_matter(each, traffic.human, signs, human, signs, rules.pause)
+  }
+
   Report { sessions: sessions.cut(held, rules.pause), robots: traffic.robots }
 }
 
@@ -76,6 +99,9 @@ pub fn stitch(take log: Events, rules: Rules) -> Report {
   // A session is one person's, and their activity is cut nowhere else.
   claim counts_each_visit_once(result.sessions, old log.signs, rules.pause)
 
+  // Each view has the holder that the README's table gives it, and for the reason that's reported.
+  claim gives_true_reasons(result.sessions, old log.views, old log.signs, rules)
+
   // Nobody is given views from someone else's turn at a computer.
   claim every session in result.sessions {
     every held in session.views { holders.is_fair(held, old log.signs, rules.pause) }
@@ -85,7 +111,18 @@ pub fn stitch(take log: Events, rules: Rules) -> Report {
   log.views.sort()
   log.signs.sort()
   proof robots.rhythm_ignores_order(log.views, old log.views, rules.robot_run)
-  stitch_sorted(log.views, log.signs, rules)
+  report = stitch_sorted(log.views, log.signs, rules)
+
+  spec human = human_views(log.views, rules)
+  spec old_human = human_views(old log.views, rules)
+  prove have_same_items(human, old_human) and have_same_items(log.signs, old log.signs)
+  prove every session in report.sessions {
+    every held in session.views { is_justified(held, old_human, old log.signs, rules.pause) }
+  } by {
+    evidence.only_members_matter(held, human, log.signs, old_human, old log.signs, rules.pause)
+  }
+
+  report
 }
 
 // Shuffling the input doesn't change the report.

@@ -48,7 +48,7 @@ proof fn beat_decides(view: View, at: Int, views: [View], log: [View], run_lengt
 
   prove every other in views { other.cookie == views[0].cookie }
   prove times.is_sorted()
-  prove identical(times.sorted(), times)
+  same_members_sorted(beats, in_order(times), (a, b) => a < b)
   prove identical(beats, beats_of(views[0].cookie, log))
   prove every j in 0..beats.size {
     every i in 0..j { beats[i] < beats[j] }
@@ -57,7 +57,7 @@ proof fn beat_decides(view: View, at: Int, views: [View], log: [View], run_lengt
 
 // The order of a log's views makes no difference to who has a rhythm.
 pub proof fn rhythm_ignores_order(a: [View], b: [View], run_length: RunLength) {
-  require is_permutation(a, b), a.size <= Size.max_items()
+  require is_permutation(a, b)
 
   claim every view: View {
     has_rhythm(view, a, run_length) == has_rhythm(view, b, run_length)
@@ -66,13 +66,26 @@ pub proof fn rhythm_ignores_order(a: [View], b: [View], run_length: RunLength) {
     second = b.filter(other => other.cookie == view.cookie)
     prove is_permutation(first, second)
     prove is_permutation(times_of(first), times_of(second))
-    one_sorted_order(times_of(first), times_of(second))
+    same_members_sorted(in_order(times_of(first)), in_order(times_of(second)), (x, y) => x < y)
     prove identical(beats_of(view.cookie, a), beats_of(view.cookie, b))
   }
 }
 
-proof fn one_sorted_order(a: [Moment], b: [Moment]) {
-  require is_permutation(a, b), a.size <= Size.max_items(), b.size <= Size.max_items()
+// The views that are kept are just those with no rhythm.
+pub proof fn people_are_kept(traffic: Traffic, views: [View], run_length: RunLength) {
+  require traffic.follows_rhythm(views, run_length)
+  require every view: View { traffic.times_in(view) == views.count_of(view) }
 
-  claim identical(a.sorted(), b.sorted())
+  claim every view in traffic.human { views.has(view) } by {
+    prove times_in(traffic.robots, view) >= 0
+    prove traffic.times_in(view) == views.count_of(view)
+  }
+
+  claim every view in views {
+    if not has_rhythm(view, views, run_length) { traffic.human.has(view) }
+  } by {
+    prove every robot in traffic.robots { robot.views.count_of(view) == 0 }
+    prove times_in(traffic.robots, view) == 0
+    prove traffic.times_in(view) == views.count_of(view)
+  }
 }

@@ -1,0 +1,120 @@
+// What a log shows about who held a cookie: the README's table of reasons, as terms for claims.
+// Nothing here depends on the order of events, or calls the code that it judges.
+import ./events { Id, Sign, View }
+import ./holders { HeldView, Holder }
+import ./pauses { Pause, in_one_sitting }
+
+part proofs/evidence
+
+// One cookie's sign-ins and sign-outs, and the times of all that people did on it.
+pub spec data Trail { signs: List<Sign>, times: List<Moment>, pause: Pause }
+
+pub spec fn times_of(views: [View], signs: [Sign]) -> [Moment] {
+  views.map(view => view.time) + signs.map(sign => sign.time)
+}
+
+pub spec fn trail_of(cookie: Id, human_views: [View], signs: [Sign], pause: Pause) -> Trail {
+  own_views = human_views.filter(view => view.cookie == cookie)
+  own_signs = signs.filter(sign => sign.cookie == cookie)
+  Trail { signs: own_signs, times: times_of(own_views, own_signs), pause }
+}
+
+// At one instant, sign-outs come before sign-ins.
+spec fn precedes(a: Sign, b: Sign) -> Bool {
+  a.time < b.time or a.time == b.time and not a.is_in and b.is_in
+}
+
+// The sign is the last before a view at this time, or ties for that.
+pub spec fn Trail.is_last(self, sign: Sign, time: Moment) -> Bool {
+  @signs.has(sign)
+    and sign.time <= time
+    and every other in @signs { other.time > time or not precedes(sign, other) }
+}
+
+// The sign is the first after a view at this time, or ties for that.
+pub spec fn Trail.is_next(self, sign: Sign, time: Moment) -> Bool {
+  @signs.has(sign)
+    and sign.time > time
+    and every other in @signs { other.time <= time or not precedes(other, sign) }
+}
+
+pub spec fn Trail.is_near(self, sign: Sign, time: Moment) -> Bool {
+  in_one_sitting(sign.time, time, @times, @pause)
+}
+
+pub spec fn Trail.is_shared(self) -> Bool {
+  any a in @signs {
+    any b in @signs { a.account != b.account }
+  }
+}
+
+pub spec fn Trail.is_signed_in(self, time: Moment) -> Bool {
+  any sign in @signs { sign.is_in and @is_last(sign, time) and @is_near(sign, time) }
+}
+
+pub spec fn Trail.has_earlier_in_sitting(self, time: Moment) -> Bool {
+  any sign in @signs { sign.time <= time and @is_near(sign, time) }
+}
+
+pub spec fn Trail.has_later_in_sitting(self, time: Moment) -> Bool {
+  any sign in @signs { sign.time > time and @is_near(sign, time) }
+}
+
+// The sign is next to the view in its sitting, and suggests that its account made the view. A
+// sign-in doesn't while someone is signed in, and a sign-out doesn't if it ends the sitting's
+// signs.
+pub spec fn Trail.points_to(self, sign: Sign, time: Moment) -> Bool {
+  @is_near(sign, time)
+    and if sign.time <= time {
+      @is_last(sign, time) and (sign.is_in or @has_later_in_sitting(time))
+    } else {
+      @is_next(sign, time) and not (sign.is_in and @is_signed_in(time))
+    }
+}
+
+pub spec fn Trail.is_contested(self, time: Moment) -> Bool {
+  any a in @signs {
+    any b in @signs {
+      a.account != b.account and @points_to(a, time) and @points_to(b, time)
+    }
+  }
+}
+
+// The holder and its reason are true of a view at this time.
+pub spec fn Trail.justifies(self, holder: Holder, time: Moment) -> Bool {
+  opaque
+  if @is_contested(time) { return holder is :unknown(:contested) }
+
+  is_alone = not @has_earlier_in_sitting(time) and not @has_later_in_sitting(time)
+  match holder {
+    :known(:signed_in, sign) => sign.is_in and @is_last(sign, time) and @is_near(sign, time)
+    :known(:before_sign_in, sign) => {
+      sign.is_in and @is_next(sign, time) and @is_near(sign, time) and not @is_signed_in(time)
+    }
+    :known(:before_sign_out, sign) => {
+      not sign.is_in and @is_next(sign, time) and @is_near(sign, time) and not @is_signed_in(time)
+    }
+    :known(:still_signed_in, sign) => {
+      is_alone and not @is_shared() and sign.is_in and @is_last(sign, time)
+    }
+    :known(:only_account, sign) => {
+      is_alone
+        and not @is_shared()
+        and @is_next(sign, time)
+        and @signs.all(any_sign => any_sign.time > time)
+    }
+    :unknown(:no_sign_in) => @signs.is_empty()
+    :unknown(:shared_cookie) => is_alone and @is_shared()
+    :unknown(:signed_out) => {
+      not @has_later_in_sitting(time)
+        and not (is_alone and @is_shared())
+        and any sign in @signs { not sign.is_in and @is_last(sign, time) }
+    }
+    :unknown(:contested) => false
+  }
+}
+
+// The view has the holder and the reason that its cookie's events call for.
+pub spec fn is_justified(held: HeldView, human_views: [View], signs: [Sign], pause: Pause) -> Bool {
+  trail_of(held.view.cookie, human_views, signs, pause).justifies(held.holder, held.view.time)
+}

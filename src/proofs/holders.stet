@@ -1,0 +1,98 @@
+// The lemmas behind the claims in holders.stet.
+part of holders
+
+// The history holds what the trail does.
+spec fn History.tells_of(self, trail: Trail) -> Bool {
+  (every sign in @signs { trail.signs.has(sign) })
+    and (every sign in trail.signs { @signs.has(sign) })
+    and @sittings.are_of(trail.times, trail.pause)
+    and @is_shared == trail.is_shared()
+}
+
+proof fn filter_is_sorted(signs: [Sign], cookie: Id) {
+  require signs.is_sorted()
+
+  claim signs.filter(sign => sign.cookie == cookie).is_sorted()
+}
+
+proof fn turns_tell_people_apart(
+  history: History,
+  a: HeldView,
+  b: HeldView,
+  signs: [Sign],
+  pause: Pause,
+) {
+  require history.is_of(a.view.cookie, signs, pause), a.view.cookie == b.view.cookie
+  require history.is_turn_of(a), history.is_turn_of(b)
+
+  claim (a.visitor() == b.visitor()) == is_same_person(a, b, signs)
+
+  if a.turn != b.turn {
+    between = history.signs[min(a.turn, b.turn)]
+    prove signs.has(between) and (between.time <= a.view.time) != (between.time <= b.view.time)
+  }
+}
+
+spec fn is_tie(a: Sign, b: Sign) -> Bool { a.time == b.time and a.is_in == b.is_in }
+
+// Signs that tie are side by side, so looking at two neighbors finds any other account's.
+proof fn ties_are_found(history: History, at: Int) {
+  require 0 <= at < history.signs.size
+
+  claim history.is_tied(at) == any other in history.signs {
+    is_tie(other, history.signs[at]) and other.account != history.signs[at].account
+  }
+}
+
+proof fn nearness_is_found(history: History, trail: Trail, sign: Sign, time: Moment) {
+  require history.tells_of(trail)
+
+  claim history.sittings.are_together(sign.time, time) == trail.is_near(sign, time)
+}
+
+// The history's sign before a view stands for all that came before it.
+proof fn last_is_found(history: History, trail: Trail, time: Moment, turn: Size) {
+  require history.tells_of(trail), 0 < turn <= history.signs.size
+  require every at, sign in history.signs { (at < turn) == (sign.time <= time) }
+
+  spec last = history.signs[turn - 1]
+  claim trail.is_last(last, time)
+  claim every sign in trail.signs { trail.is_last(sign, time) == is_tie(sign, last) }
+  claim trail.has_earlier_in_sitting(time) == trail.is_near(last, time)
+  claim trail.is_signed_in(time) == (last.is_in and trail.is_near(last, time))
+}
+
+proof fn next_is_found(history: History, trail: Trail, time: Moment, turn: Size) {
+  require history.tells_of(trail), turn < history.signs.size
+  require every at, sign in history.signs { (at < turn) == (sign.time <= time) }
+
+  spec next = history.signs[turn]
+  claim trail.is_next(next, time)
+  claim every sign in trail.signs { trail.is_next(sign, time) == is_tie(sign, next) }
+  claim trail.has_later_in_sitting(time) == trail.is_near(next, time)
+}
+
+proof fn holder_is_justified(history: History, view: View, turn: Size, trail: Trail) {
+  require history.tells_of(trail), turn <= history.signs.size
+  require every at, sign in history.signs { (at < turn) == (sign.time <= view.time) }
+
+  claim trail.justifies(history.holder(view, turn), view.time)
+
+  if turn > 0 {
+    last_is_found(history, trail, view.time, turn)
+    nearness_is_found(history, trail, history.signs[turn - 1], view.time)
+    ties_are_found(history, turn - 1)
+  } else {
+    prove not trail.has_earlier_in_sitting(view.time) and not trail.is_signed_in(view.time)
+  }
+
+  if turn < history.signs.size {
+    next_is_found(history, trail, view.time, turn)
+    nearness_is_found(history, trail, history.signs[turn], view.time)
+    ties_are_found(history, turn)
+  } else {
+    prove not trail.has_later_in_sitting(view.time)
+  }
+
+  prove trail.is_contested(view.time) == (history.holder(view, turn) is :unknown(:contested))
+}
