@@ -104,7 +104,12 @@ handed to the printer, for any run that finishes:
 - A view is set aside exactly when it's in an evenly spaced run, as "Robots" above says. Each robot's
   views are from one cookie.
 - Every view in a session has the holder and the reason that the table above gives it, and a join
-  rests on the sign-in or sign-out that the table names.
+  rests on the sign-in or sign-out that the table names. It follows that:
+  - Browsing is joined to a later sign-in in its sitting, unless another account is seen in that
+    sitting by then. A view is only `contested` if two accounts are seen in its sitting.
+  - On a cookie that two accounts use, no join reaches across a long pause.
+  - An account that has signed out, and not back in, gets no view on that cookie, unless it's seen
+    there again later in the view's sitting.
 
 These are only tested:
 - Reading the lines, printing both reports, and each session's entry page, exit page and duration.

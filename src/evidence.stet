@@ -118,3 +118,113 @@ pub spec fn Trail.justifies(self, holder: Holder, time: Moment) -> Bool {
 pub spec fn is_justified(held: HeldView, human_views: [View], signs: [Sign], pause: Pause) -> Bool {
   trail_of(held.view.cookie, human_views, signs, pause).justifies(held.holder, held.view.time)
 }
+
+// The rest are about every view that's justified, as `stitch` claims that all in a session are.
+// They say what must never go wrong without going by the table, so they'd catch a slip in it.
+
+// Browsing is joined to a later sign-in in its sitting, unless another account is seen in that
+// sitting by then.
+pub proof fn browsing_is_joined_to_sign_in(
+  held: HeldView,
+  sign_in: Sign,
+  views: [View],
+  signs: [Sign],
+  pause: Pause,
+) {
+  spec view = held.view
+  spec trail = trail_of(view.cookie, views, signs, pause)
+
+  require is_justified(held, views, signs, pause)
+  require signs.has(sign_in), sign_in.is_in, sign_in.cookie == view.cookie
+  require sign_in.time > view.time, trail.is_near(sign_in, view.time)
+  require every other in signs {
+    if other.cookie == view.cookie
+        and other.time <= sign_in.time
+        and trail.is_near(other, view.time) {
+      other.account == sign_in.account
+    }
+  }
+
+  claim held.visitor() == :account(sign_in.account)
+
+  prove trail.signs.has(sign_in) and trail.has_later_in_sitting(view.time)
+  prove not trail.is_contested(view.time)
+}
+
+// On a cookie that two accounts use, no join reaches across a long pause.
+pub proof fn shared_cookie_joins_stay_in_sitting(
+  held: HeldView,
+  other: Sign,
+  views: [View],
+  signs: [Sign],
+  pause: Pause,
+) {
+  spec view = held.view
+  spec trail = trail_of(view.cookie, views, signs, pause)
+
+  require is_justified(held, views, signs, pause), signs.has(other), other.cookie == view.cookie
+
+  claim if held.holder is :known(_, sign) and sign.account != other.account {
+    trail.is_near(sign, view.time)
+  }
+
+  prove trail.signs.has(other)
+}
+
+// An account that has signed out, and not back in, is given no view on that cookie unless it's seen
+// there again later in the view's sitting.
+pub proof fn sign_out_ends_hold(
+  held: HeldView,
+  sign_out: Sign,
+  views: [View],
+  signs: [Sign],
+  pause: Pause,
+) {
+  spec view = held.view
+  spec trail = trail_of(view.cookie, views, signs, pause)
+
+  require is_justified(held, views, signs, pause)
+  require signs.has(sign_out), not sign_out.is_in, sign_out.cookie == view.cookie
+  require sign_out.time <= view.time
+  require every own in signs {
+    if own.cookie == view.cookie and own.account == sign_out.account {
+      if own.time <= view.time {
+        not own.is_in or own.time < sign_out.time
+      } else {
+        not trail.is_near(own, view.time)
+      }
+    }
+  }
+
+  claim held.visitor() != :account(sign_out.account)
+
+  prove trail.signs.has(sign_out)
+}
+
+// A view is only contested if two accounts are seen on its cookie in its sitting.
+pub proof fn contest_takes_two(held: HeldView, views: [View], signs: [Sign], pause: Pause) {
+  spec view = held.view
+  spec trail = trail_of(view.cookie, views, signs, pause)
+
+  require is_justified(held, views, signs, pause), held.holder is :unknown(:contested)
+
+  claim any a in trail.signs {
+    any b in trail.signs {
+      a.account != b.account and trail.is_near(a, view.time) and trail.is_near(b, view.time)
+    }
+  }
+}
+
+// The table leaves the code no choice.
+pub proof fn one_holder_is_justified(
+  a: HeldView,
+  b: HeldView,
+  views: [View],
+  signs: [Sign],
+  pause: Pause,
+) {
+  require a.view == b.view
+  require is_justified(a, views, signs, pause), is_justified(b, views, signs, pause)
+
+  claim a.holder == b.holder
+}

@@ -61,6 +61,22 @@ pub fn Sittings.are_together(self, a: Moment, b: Moment) -> Bool {
   @starts.partition_point(start => start <= a) == @starts.partition_point(start => start <= b)
 }
 
+// Two events less than a pause apart are in one sitting, and two on either side of a long pause
+// aren't.
+pub proof fn sittings_end_at_pauses(a: Moment, b: Moment, times: [Moment], pause: Pause) {
+  require times.has(a), times.has(b), a < b
+
+  claim if b - a < pause { in_one_sitting(a, b, times, pause) }
+  claim every left in times {
+    every right in times {
+      is_gap = every time in times { not (left < time < right) }
+      if a <= left and right <= b and right - left >= pause and is_gap {
+        not in_one_sitting(a, b, times, pause)
+      }
+    }
+  }
+}
+
 // Repeating or reordering the times changes no sitting.
 pub proof fn only_members_matter(a: [Moment], b: [Moment], pause: Pause) {
   require every time in a { b.has(time) }, every time in b { a.has(time) }
