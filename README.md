@@ -97,7 +97,8 @@ handed to the printer, for any run that finishes:
 - If a cookie's latest sign-in or sign-out is one account's sign-in, less than a pause ago and with
   no other at that instant, a view there is that account's, or is `contested` or a robot's. It never
   goes to the next person.
-- A session's views are in order of time, with no long pause between them.
+- A session's views are in order of time, with no long pause between them. Its entry is an earliest
+  one, its exit a latest one, and its duration the time between them. Sessions are listed by start.
 - A person's activity is cut nowhere else: two of their views in different sessions are a long pause
   apart. A person is an account, on any cookies, or else whoever browses anonymously on one cookie
   with no sign-in or sign-out in between. A session never holds two people.
@@ -112,7 +113,7 @@ handed to the printer, for any run that finishes:
     there again later in the view's sitting.
 
 These are only tested:
-- Reading the lines, printing both reports, and each session's entry page, exit page and duration.
+- Reading the lines, printing both reports, and the order of views and sessions at one instant.
 - That the built program recovers the true visits from a made-up log of 120,000 lines, and prints the
   same when it's shuffled.
 

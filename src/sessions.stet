@@ -6,6 +6,9 @@ import ./pauses { Pause, is_long_pause }
 // One visitor's views, in order of time.
 pub type Session { pub readonly views: List<HeldView> } where not views.is_empty()
   claim every held in @views { held.visitor() == @views[0].visitor() }
+  claim every j in 0..@views.size {
+    every i in 0..j { @views[i].view.time <= @views[j].view.time }
+  }
 
 // Two different accounts never share a session.
 pub proof fn accounts_are_kept_apart(session: Session, a: HeldView, b: HeldView) {
@@ -17,9 +20,37 @@ pub proof fn accounts_are_kept_apart(session: Session, a: HeldView, b: HeldView)
 }
 
 pub fn Session.visitor(self) -> Visitor { @views[0].visitor() }
-pub fn Session.entry(self) -> read View { @views[0].view }
-pub fn Session.exit(self) -> read View { @views[@views.size - 1].view }
-pub fn Session.duration(self) -> Duration { @exit().time - @entry().time }
+
+pub fn Session.entry(self) -> read View {
+  claim any held in @views { held.view == result }
+  claim every held in @views { result.time <= held.view.time }
+
+  @views[0].view
+}
+
+pub fn Session.exit(self) -> read View {
+  claim any held in @views { held.view == result }
+  claim every held in @views { result.time >= held.view.time }
+
+  @views[@views.size - 1].view
+}
+
+pub fn Session.duration(self) -> Duration {
+  claim every a in @views {
+    every b in @views { b.view.time - a.view.time <= result }
+  }
+
+  claim any a in @views {
+    any b in @views { b.view.time - a.view.time == result }
+  }
+
+  @exit().time - @entry().time
+}
+
+// The sessions are in the order that they began.
+pub spec fn are_listed_by_start(sessions: [Session]) -> Bool {
+  every at in 1..sessions.size { sessions[at - 1].entry().time <= sessions[at].entry().time }
+}
 
 pub spec fn times_in(sessions: [Session], view: View) -> Int {
   sessions.sum(session => session.views.count(held => held.view == view))
@@ -98,6 +129,7 @@ pub fn cut(take views: List<HeldView>, pause: Pause) -> List<Session> {
 
   claim every session in result { is_unbroken(session.views, pause) }
   claim are_cut_only_at_pauses(result, pause)
+  claim are_listed_by_start(result)
   claim every session in result {
     every held in session.views { (old views).has(held) }
   }

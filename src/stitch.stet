@@ -65,6 +65,7 @@ fn stitch_sorted(views: [View], signs: [Sign], rules: Rules) -> Report {
   claim gives_true_reasons(result.sessions, views, signs, rules)
   claim every session in result.sessions { sessions.is_unbroken(session.views, rules.pause) }
   claim counts_each_visit_once(result.sessions, signs, rules.pause)
+  claim sessions.are_listed_by_start(result.sessions)
   claim every session in result.sessions {
     every each in session.views { holders.is_fair(each, signs, rules.pause) }
   }
@@ -98,6 +99,9 @@ pub fn stitch(take log: Events, rules: Rules) -> Report {
 
   // A session is one person's, and their activity is cut nowhere else.
   claim counts_each_visit_once(result.sessions, old log.signs, rules.pause)
+
+  // Sessions are in the order that they began.
+  claim sessions.are_listed_by_start(result.sessions)
 
   // Each view has the holder that the README's table gives it, and for the reason that's reported.
   claim gives_true_reasons(result.sessions, old log.views, old log.signs, rules)
