@@ -1,7 +1,12 @@
 // These tests run the real main on a simulated machine.
+import json { Json }
+import random
+import time { Timestamp }
 import server/scenarios { CommandResult, run_command }
 import ./holders { Doubt, JoinReason }
-import ./samples { json_lines, on_cookie }
+import ./events { View }
+import ./model { Placed, expected_outcome }
+import ./samples { json_lines, on_cookie, random_log }
 
 const laptop = """
   \{"type":"view","time":"2027-01-04T09:00:00Z","cookie":"laptop","page":"/"}
@@ -206,6 +211,93 @@ test "--json gives anonymous sessions and robots" with scenarios {
   with_tool(() => {
     expect run_command("--json --robot-run 3", input: "{polls(3)}\n{visit}")
       == CommandResult { stdout: "{session}\n{robot}\n" }
+  })
+}
+
+fn quoted(moment: Moment?) -> Text {
+  if moment is some(known) { "\"{Timestamp.of(known)}\"" } else { "null" }
+}
+
+fn span_json(views: [View]) -> Text {
+  seconds = (views[views.size - 1].time - views[0].time).seconds()
+  "\"start\":{quoted(views[0].time)},\"duration_seconds\":{seconds}"
+}
+
+fn session_json(session: [Placed]) -> Text {
+  views = session.map(placed => placed.view)
+  items = session.map(
+    placed => [
+      "\{\"time\":{quoted(placed.view.time)}",
+      "\"cookie\":\"{placed.view.cookie}\"",
+      "\"page\":\"{placed.view.page}\"",
+      "\"reason\":\"{placed.reason}\"",
+      "\"evidence_time\":{quoted(placed.evidence_time)}}",
+    ].join(",")
+  )
+  [
+    "\{\"type\":\"session\",\"account\":{json.encode(session[0].account)}",
+    span_json(views),
+    "\"entry_page\":\"{views[0].page}\"",
+    "\"exit_page\":\"{views[views.size - 1].page}\"",
+    "\"views\":[{items.join(",")}]}\n",
+  ].join(",")
+}
+
+fn robot_json(views: [View]) -> Text {
+  items = views.map(view => "\{\"time\":{quoted(view.time)},\"page\":\"{view.page}\"}")
+  [
+    "\{\"type\":\"robot\",\"cookie\":\"{views[0].cookie}\"",
+    span_json(views),
+    "\"views\":[{items.join(",")}]}\n",
+  ].join(",")
+}
+
+// The proofs begin after the lines are read and end before anything is printed, so this covers
+// both.
+test "the command prints what the model gives, for shuffled lines" with scenarios {
+  set_time_limit(120s)
+  with_tool(() => {
+    var rng = random.new(2), robot_count = 0
+    for _ in 0..300 {
+      log = random_log(edit rng)
+      (minutes, run) = (1 + rng.below(6), 3 + rng.below(2))
+      expected = expected_outcome(log, 1m * minutes, run)
+      var lines: List<Text> = json_lines(log).lines().map(line => copy line)
+      rng.shuffle(edit lines)
+      (options, input) = ("--pause {minutes}m --robot-run {run}", lines.join("\n"))
+
+      printed = expected.sessions.map(session => session_json(session))
+        + expected.robots.map(views => robot_json(views))
+      expect run_command("{options} --json", input: input)
+        == CommandResult { stdout: printed.join("") }
+
+      // The text has a heading for each session and robot, and a reason for each view.
+      text = run_command(options, input: input).stdout.lines()
+      headings = List.filled_by(expected.sessions.size, at => {
+        name: Text = if expected.sessions[at][0].account is some(id) {
+          "account {id}"
+        } else {
+          "anonymous"
+        }
+
+        "Session {at + 1}: {name}"
+      })
+        + List.filled_by(expected.robots.size, at => {
+          "Robot {at + 1}: cookie {expected.robots[at][0].cookie}"
+        })
+
+      expect text
+          .filter(line => line.starts_with("Session") or line.starts_with("Robot"))
+          .join("\n")
+        == headings.join("\n")
+      explained = text
+        .filter(line => line.contains(" on "))
+        .sum(line => line.trim().cut(' ').0.to_int() else panic("a count"))
+      expect explained == expected.sessions.sum(session => session.size)
+      robot_count += expected.robots.size
+    }
+
+    expect robot_count > 10
   })
 }
 

@@ -2,7 +2,7 @@
 import ./events { Events, Sign, View }
 
 pub data Placed { view: View, account: Text?, reason: Text, evidence_time: Moment? = none }
-pub data Outcome { sessions: List<List<Placed>>, robot_views: List<View> }
+pub data Outcome { sessions: List<List<Placed>>, robots: List<List<View>> }
 
 fn is_robot(view: View, views: [View], run: Int) -> Bool {
   times = views.filter(other => other.cookie == view.cookie).map(other => other.time)
@@ -83,8 +83,10 @@ pub fn expected_outcome(log: Events, pause: Duration, run: Int) -> Outcome {
     if open is some(at) { sessions[at].push(placed) } else { sessions.push([placed]) }
   }
 
-  Outcome {
-    sessions,
-    robot_views: log.views.filter(view => is_robot(view, log.views, run)).sorted(),
-  }
+  // A robot ends where its cookie's views do, or at one that isn't a robot's.
+  robots = log.views
+    .sorted_by(view => (view.cookie, view.time, view.page))
+    .chunks_by(view => (view.cookie, human.has(view)))
+    .filter_map(views => if human.has(views[0]) { none } else { copy views })
+  Outcome { sessions, robots }
 }

@@ -1,4 +1,5 @@
-// Builds events for tests, from a short notation.
+// Builds events for tests, from a short notation or at random.
+import random
 import ./events { Events, Sign, View }
 
 // Each word is a minute and what happened then on the cookie, as in "0/home 1+ann 5-ann": a view of
@@ -20,6 +21,24 @@ pub fn on_cookie(cookie: Str, story: Str) -> Events {
 
 pub fn combined(logs: [Events]) -> Events {
   Events { views: logs.flat_map(log => log.views), signs: logs.flat_map(log => log.signs) }
+}
+
+// A crowded log, with so few cookies, accounts and instants that ties, handovers and rhythms are
+// common.
+pub fn random_log(edit rng: random.Rng) -> Events {
+  var log = Events {}
+  for _ in 0..rng.below(40) {
+    cookie: Text = ["a", "b", "c"][rng.below(3)]
+    time = Moment.epoch() + 1m * rng.below(24) + [0s, 0s, 0s, 0s, 5s, 6s][rng.below(6)]
+    if rng.below(4) > 0 {
+      log.views.push(View { cookie, time, page: "/{rng.below(2)}" })
+    } else {
+      account: Text = ["ann", "ann", "bob"][rng.below(3)]
+      log.signs.push(Sign { cookie, time, is_in: rng.below(3) > 0, account })
+    }
+  }
+
+  log
 }
 
 // Writes the events as the command reads them. Their texts must need no escapes.

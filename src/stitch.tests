@@ -1,8 +1,7 @@
 import random
-import ./events { Sign, View }
 import ./holders { HeldView }
 import ./model { Outcome, Placed, expected_outcome }
-import ./samples { combined, on_cookie }
+import ./samples { combined, on_cookie, random_log }
 
 // Gives each session's account, or ? if it has none, and its pages.
 fn outline(logs: [Events]) -> List<Text> {
@@ -38,24 +37,6 @@ test "a page that refreshes itself doesn't keep a sitting alive" {
   expect outline([log]) == ["ann /a", "bob /b"]
 }
 
-// A crowded log, with so few cookies, accounts and instants that ties, handovers and rhythms are
-// common.
-fn random_log(edit rng: random.Rng) -> Events {
-  var log = Events {}
-  for _ in 0..rng.below(40) {
-    cookie: Text = ["a", "b", "c"][rng.below(3)]
-    time = Moment.epoch() + 1m * rng.below(24) + [0s, 0s, 0s, 0s, 5s, 6s][rng.below(6)]
-    if rng.below(4) > 0 {
-      log.views.push(View { cookie, time, page: "/{rng.below(2)}" })
-    } else {
-      account: Text = ["ann", "ann", "bob"][rng.below(3)]
-      log.signs.push(Sign { cookie, time, is_in: rng.below(3) > 0, account })
-    }
-  }
-
-  log
-}
-
 fn placed(held: HeldView, session: Session) -> Placed {
   account: Text? = if session.visitor() is :account(name) { name } else { none }
   match held.holder {
@@ -69,7 +50,7 @@ fn placed(held: HeldView, session: Session) -> Placed {
 fn outcome(report: Report) -> Outcome {
   Outcome {
     sessions: report.sessions.map(session => session.views.map(held => placed(held, session))),
-    robot_views: report.robots.flat_map(robot => robot.views),
+    robots: report.robots.map(robot => robot.views),
   }
 }
 
