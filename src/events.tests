@@ -18,6 +18,16 @@ test "sign-ins and sign-outs are read" {
     == Events { signs: [Sign { cookie: "c", time: one_minute, is_in, account: "ann" }] }
 }
 
+test "a time is kept to the microsecond, from the year 0 to 9999" {
+  (time, micros) = each(
+    ("1970-01-01T00:00:00.0000019Z", 1),
+    ("0000-01-01T00:00:00Z", -62_167_219_200_000_000),
+    ("9999-12-31T23:59:59.9999999Z", 253_402_300_799_999_999),
+  )
+  line = `{"type":"view","time":"TIME","cookie":"c","page":"/"}`
+  expect parsed(line.replace("TIME", time)).views[0].time.micros() == micros
+}
+
 expect parsed(" \t") == Events {}
 
 test "a line that's wrong is refused, with the field at fault" {
@@ -27,6 +37,7 @@ test "a line that's wrong is refused, with the field at fault" {
     ("00Z", "00", "time"),
     ("01-04", "02-30", "time"),
     ("2027-01-04T09:00:00Z", "9999-12-31T23:59:59-01:00", "time"),
+    ("2027-01-04T09:00:00Z", "0000-01-01T00:00:00+00:01", "time"),
     ("c1", "", "cookie"),
     ("ann", "", "account"),
     ("ann", `ann\ud800`, "account"),

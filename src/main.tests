@@ -182,6 +182,13 @@ test "ten regular views are a robot's, unless --robot-run says otherwise" with s
   })
 }
 
+test "the summary adds up all of the robots" with scenarios {
+  with_tool(() => {
+    expect run_command("", input: "{polls(10)}\n{polls(12).replace("bot", "spider")}").stdout
+      .ends_with("\n0 page views in 0 sessions, and 22 page views by robots\n")
+  })
+}
+
 test "--json gives a session's views, each with its reason" with scenarios {
   expected = [
     `{"type":"session","account":"ann","start":"2027-01-04T09:00:00Z","duration_seconds":120,`,
