@@ -88,7 +88,8 @@ on it. A session's duration runs from its first view to its last.
 ## What's proved, and what's tested
 
 These are proved for every log, from the events that were read to the sessions and robots that are
-handed to the printer, for any run that finishes:
+handed to the printer:
+- That step always ends, and never crashes unless memory runs out.
 - Every page view is in exactly one session or in the robot list, and none is made up.
 - A session's views are all joined to one account, or are all anonymous.
 - The order of the events doesn't change the result.

@@ -49,7 +49,7 @@ pub proof fn cookies_are_whole(views: [View]) {
 
   spec runs = views.chunks_by(view => view.cookie)
   claim every j in 0..runs.size {
-    every i in 0..j { runs[i][0].cookie != runs[j][0].cookie }
+    every i in 0..j { runs[i][0].cookie < runs[j][0].cookie }
   }
 
   claim every run in runs {
@@ -64,9 +64,9 @@ pub proof fn cookies_are_whole(views: [View]) {
     prove identical(runs, [views[..end]] + later_runs)
     prove every view in views[..end] { view.cookie == cookie }
     prove end == views.size or views[end].cookie != cookie
-    prove every view in rest { view.cookie != cookie }
+    prove every view in rest { view.cookie > cookie }
     cookies_are_whole(rest)
-    prove every run in later_runs { run[0].cookie != cookie }
+    prove every run in later_runs { run[0].cookie > cookie }
     prove identical(views.filter(view => view.cookie == cookie), views[..end])
     prove every run in later_runs {
       identical(

@@ -220,6 +220,9 @@ fn Traffic.add_cookie(edit self, views: [View], run_length: RunLength) {
     }
   }
 
+  claim every view in @human { (old @human).has(view) or views.has(view) }
+  claim if stay_sorted(old @human, views) { @human.is_sorted() }
+
   is_robot = mark_views(views, run_length)
   var start = 0
   for at in 0..views.size {
@@ -228,6 +231,8 @@ fn Traffic.add_cookie(edit self, views: [View], run_length: RunLength) {
       @times_in(view) == old @times_in(view) + views[..start].count_of(view)
     }
 
+    invariant every view in @human { (old @human).has(view) or views.has(view) }
+    invariant if stay_sorted(old @human, views) { stay_sorted(@human, views[start..]) }
     invariant every inside in start..min(at + 1, views.size) { is_robot[inside] == is_robot[start] }
     invariant every log: List<View> {
       if are_a_cookie_of(views, log) and (old self).follows_rhythm(log, run_length) {
@@ -253,12 +258,18 @@ pub fn set_aside(views: [View], run_length: RunLength) -> Traffic {
 
   claim every view: View { result.times_in(view) == views.count_of(view) }
   claim result.follows_rhythm(views, run_length)
+  claim result.human.is_sorted()
 
   var traffic = Traffic {}
   cookies = views.chunks_by(view => view.cookie)
   proof events.cookies_are_whole(views)
   for at, on_cookie in cookies {
     invariant traffic.follows_rhythm(views, run_length)
+    invariant traffic.human.is_sorted()
+    invariant every view in traffic.human {
+      every later in at..cookies.size { view.cookie < cookies[later][0].cookie }
+    }
+
     invariant every view: View {
       traffic.times_in(view) == cookies[..at].sum(chunk => chunk.count_of(view))
     }

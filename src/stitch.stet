@@ -86,6 +86,10 @@ fn stitch_sorted(views: [View], signs: [Sign], rules: Rules) -> Report {
 }
 
 pub fn stitch(take log: Events, rules: Rules) -> Report {
+  // Every log gets a report, if it fits in memory.
+  claim never panics
+  claim terminates
+
   // Every page view lands in exactly one session or in the robot list, and none is made up.
   claim every view: View {
     times_reported(result, view) == (old log.views).count_of(view)

@@ -22,6 +22,13 @@ spec fn are_a_cookie_of(views: [View], log: [View]) -> Bool {
   views.size > 0 and identical(views, log.filter(view => view.cookie == views[0].cookie))
 }
 
+// The first views are sorted, and still are if any of the others are added after them.
+spec fn stay_sorted(views: [View], more: [View]) -> Bool {
+  views.is_sorted() and every view in views {
+    every later in more { view <= later }
+  }
+}
+
 proof fn count_by_chunks(chunks: [[View]], view: View) {
   claim chunks.sum(chunk => chunk.count_of(view)) == chunks.flat_map(chunk => chunk).count_of(view)
 }
