@@ -147,7 +147,6 @@ pub proof fn browsing_is_joined_to_sign_in(
 
   claim held.visitor() == :account(sign_in.account)
 
-  prove trail.signs.has(sign_in) and trail.has_later_in_sitting(view.time)
   prove not trail.is_contested(view.time)
 }
 
@@ -167,8 +166,6 @@ pub proof fn shared_cookie_joins_stay_in_sitting(
   claim if held.holder is :known(_, sign) and sign.account != other.account {
     trail.is_near(sign, view.time)
   }
-
-  prove trail.signs.has(other)
 }
 
 // An account that has signed out, and not back in, is given no view on that cookie unless it's seen

@@ -105,7 +105,11 @@ fn sliding_minimums(values: [Duration], width: Int) -> List<Duration> {
   var rising = Deque<Int>()  // The positions whose values are below all that follow them so far.
   for at, value in values {
     invariant minimums.size == max(at - width + 1, 0)
+
+    // Each window so far got its least value.
     invariant every start, least in minimums { is_least(least, values, start, width) }
+
+    // The first of `rising` has the latest window's least value, and the rest wait their turn.
     invariant are_rising(rising.items(), values, max(at - width, 0), at)
     invariant at == 0 or rising.items().last() == at - 1
 
@@ -121,7 +125,6 @@ fn sliding_minimums(values: [Duration], width: Int) -> List<Duration> {
     rising.push_back(at)
     if rising[0] <= at - width { _ = rising.pop_front() }
     prove are_rising(rising.items(), values, max(at - width + 1, 0), at + 1)
-    prove rising.items().last() == at
     prove every inside in max(at - width + 1, 0)..at + 1 {
       values[rising[0]] <= values[inside]
     } by {
@@ -184,7 +187,6 @@ fn mark_views(views: [View], run_length: RunLength) -> List<Bool> {
   }
 
   var beats: List<Moment> = views.map(view => view.time)
-  prove identical(beats, times_of(views))
   beats.dedup()
   marks = mark_regular(beats, run_length)
   is_robot = views.map(view => marks[find_beat(view.time, beats)])
@@ -195,9 +197,6 @@ fn mark_views(views: [View], run_length: RunLength) -> List<Bool> {
   } by {
     prove every at, view in views { is_robot[at] == has_rhythm(view, log, run_length) } by {
       beat = find_beat(view.time, beats)
-      prove is_robot[at] == marks[beat]
-      prove beats.has(view.time) and beats.is_sorted()
-      prove beat < beats.size and beats[beat] == view.time
       beat_decides(view, beat, views, log, run_length)
     }
   }
@@ -231,14 +230,8 @@ fn Traffic.add_cookie(edit self, views: [View], run_length: RunLength) {
       @times_in(view) == old @times_in(view) + views[..start].count_of(view)
     }
 
-    invariant every view in @human { (old @human).has(view) or views.has(view) }
     invariant if stay_sorted(old @human, views) { stay_sorted(@human, views[start..]) }
     invariant every inside in start..min(at + 1, views.size) { is_robot[inside] == is_robot[start] }
-    invariant every log: List<View> {
-      if are_a_cookie_of(views, log) and (old self).follows_rhythm(log, run_length) {
-        @follows_rhythm(log, run_length)
-      }
-    }
 
     end = at + 1
     if end < views.size and is_robot[end] == is_robot[start] { continue }

@@ -99,7 +99,6 @@ fn cut_at_pauses(views: [HeldView], pause: Pause) -> List<Session> {
   var sessions = List<Session>(), start = 0
   for at in 0..views.size {
     invariant start <= at and (at < views.size or start == at)
-    invariant are_cut_only_at_pauses(sessions, pause)
     invariant every session in sessions {
       every held in session.views {
         every later in start..views.size { views[later].view.time - held.view.time >= pause }

@@ -11,7 +11,6 @@ proof fn same_events_same_verdict(a: Trail, b: Trail, holder: Holder, time: Mome
 
   claim b.justifies(holder, time)
 
-  pauses.only_members_matter(a.times, b.times, a.pause)
   prove every sign: Sign { a.is_near(sign, time) == b.is_near(sign, time) }
   prove every sign: Sign { a.is_last(sign, time) == b.is_last(sign, time) }
   prove every sign: Sign { a.is_next(sign, time) == b.is_next(sign, time) }
@@ -42,7 +41,6 @@ pub proof fn only_members_matter(
   prove have_same_items(a.signs, b.signs)
   own = views.filter(view => view.cookie == held.view.cookie)
   other_own = other_views.filter(view => view.cookie == held.view.cookie)
-  prove have_same_items(own, other_own)
   times_are_kept(own, a.signs, other_own, b.signs)
   times_are_kept(other_own, b.signs, own, a.signs)
   same_events_same_verdict(a, b, held.holder, held.view.time)
@@ -52,7 +50,4 @@ pub proof fn times_are_kept(views: [View], signs: [Sign], more_views: [View], mo
   require every view in views { more_views.has(view) }, every sign in signs { more_signs.has(sign) }
 
   claim every time in times_of(views, signs) { times_of(more_views, more_signs).has(time) }
-
-  prove every view in more_views { times_of(more_views, more_signs).has(view.time) }
-  prove every sign in more_signs { times_of(more_views, more_signs).has(sign.time) }
 }

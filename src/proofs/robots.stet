@@ -71,10 +71,8 @@ pub proof fn rhythm_ignores_order(a: [View], b: [View], run_length: RunLength) {
   } by {
     first = a.filter(other => other.cookie == view.cookie)
     second = b.filter(other => other.cookie == view.cookie)
-    prove is_permutation(first, second)
     prove is_permutation(times_of(first), times_of(second))
     same_members_sorted(in_order(times_of(first)), in_order(times_of(second)), (x, y) => x < y)
-    prove identical(beats_of(view.cookie, a), beats_of(view.cookie, b))
   }
 }
 
@@ -83,16 +81,9 @@ pub proof fn people_are_kept(traffic: Traffic, views: [View], run_length: RunLen
   require traffic.follows_rhythm(views, run_length)
   require every view: View { traffic.times_in(view) == views.count_of(view) }
 
-  claim every view in traffic.human { views.has(view) } by {
-    prove times_in(traffic.robots, view) >= 0
-    prove traffic.times_in(view) == views.count_of(view)
-  }
+  claim every view in traffic.human { views.has(view) }
 
   claim every view in views {
     if not has_rhythm(view, views, run_length) { traffic.human.has(view) }
-  } by {
-    prove every robot in traffic.robots { robot.views.count_of(view) == 0 }
-    prove times_in(traffic.robots, view) == 0
-    prove traffic.times_in(view) == views.count_of(view)
   }
 }
