@@ -48,8 +48,24 @@ fn report_error(exit_code: u8, message: Str) -> u8 {
   io.report(exit_code, "visits: {system.unquoted_line(message)}")
 }
 
+fn report_lost_output(error: io.Error) -> u8 {
+  report_error(3, "the output is incomplete: {error}")
+}
+
+// `cli` would print this itself, but would exit with 101 if it couldn't.
+fn print_help(lines: [LogLine]) -> u8 {
+  io.with_stdout(add => for line in lines { add("{line}\n") }) catch e {
+    return report_lost_output(e)
+  }
+
+  0
+}
+
 fn main() -> u8 {
-  options = cli.read<Options>("visits") catch e { return cli.report(e) }
+  options = cli.read<Options>("visits", prints_help: false) catch e {
+    return if e.reason is :help { print_help(e.help) } else { cli.report(e) }
+  }
+
   log = read_events(options.files) catch failure {
     return match failure {
       :invalid_line(message) => report_error(1, message)
@@ -61,7 +77,7 @@ fn main() -> u8 {
   io.with_stdout(add => {
     if options.json { json_report.write(report, add) } else { text_report.write(report, add) }
   }) catch e {
-    return report_error(3, "the output is incomplete: {e}")
+    return report_lost_output(e)
   }
 
   0

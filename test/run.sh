@@ -51,3 +51,6 @@ for log in in long; do
     [ ! -s err ] || { echo "expected no message for a closed pipe, but got: $(cat err)"; exit 1; }
   done
 done
+
+expect_exit 3 to_full_disk "$PROGRAM" --help
+expect_exit 141 to_closed_pipe "$PROGRAM" --help
