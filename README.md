@@ -87,35 +87,50 @@ on it. A session's duration runs from its first view to its last.
 
 ## What's proved, and what's tested
 
-These are proved for every log, from the events that were read to the sessions and robots that are
-handed to the printer:
+The proofs cover one step, `stitch` in src/stitch.stet: from the events that were read to the sessions
+and robots that are handed to the printer. They hold for every log, `--pause` and `--robot-run`.
+
+**The whole log**
 - That step always ends, and never crashes unless memory runs out.
 - Every page view is in exactly one session or in the robot list, and none is made up.
-- A session's views are all joined to one account, or are all anonymous.
 - The order of the events doesn't change the result.
+
+**Robots**
+- A view is set aside exactly when it's in an evenly spaced run, as described above.
+- Each robot's views are from one cookie.
+
+**Who held the cookie**
+- Every view in a session has the holder and the reason that the table above gives it.
+  src/evidence.stet states that table exactly, and it allows just one answer for each view.
 - A join rests on a sign-in or sign-out of that account on the view's cookie, with no other at a time
   between the two.
+- Browsing that isn't a robot's is joined to a later sign-in in its sitting, unless another account
+  is seen in that sitting by then. A view is only `contested` if two accounts are seen in its sitting.
 - If a cookie's latest sign-in or sign-out is one account's sign-in, less than a pause ago and with
   no other at that instant, a view there is that account's, or is `contested` or a robot's. It never
   goes to the next person.
-- A session's views are in order of time, with no long pause between them. Its entry is an earliest
-  one, its exit a latest one, and its duration the time between them. Sessions are listed by start.
-- A person's activity is cut nowhere else: two of their views in different sessions are a long pause
-  apart. A person is an account, on any cookies, or else whoever browses anonymously on one cookie
-  with no sign-in or sign-out in between. A session never holds two people.
-- A view is set aside exactly when it's in an evenly spaced run, as "Robots" above says. Each robot's
-  views are from one cookie.
-- Every view in a session has the holder and the reason that the table above gives it, and a join
-  rests on the sign-in or sign-out that the table names. It follows that:
-  - Browsing is joined to a later sign-in in its sitting, unless another account is seen in that
-    sitting by then. A view is only `contested` if two accounts are seen in its sitting.
-  - On a cookie that two accounts use, no join reaches across a long pause.
-  - An account that has signed out, and not back in, gets no view on that cookie, unless it's seen
-    there again later in the view's sitting.
+- On a cookie that two accounts use, no join reaches across a long pause.
+- An account that has signed out, and not back in, gets no view on that cookie, unless it's seen
+  there again later in the view's sitting.
+
+**Sessions**
+- A session is one person's. Its views are all joined to one account, or else are all anonymous and
+  on one cookie, with no sign-in or sign-out between them.
+- A session's views are in order of time, with no long pause between them.
+- A person's activity is cut nowhere else: two of their views in different sessions are at least a
+  long pause apart.
+- A session's entry is an earliest view, its exit a latest one, and its duration the time between
+  them. Sessions are listed by their start.
 
 These are only tested:
-- Reading the lines, printing both reports, and the order of views and sessions at one instant.
+- Reading the lines and the options, printing both reports, and the exit codes. The whole `--json`
+  output is compared with a plain model's on 300 random logs, and each reason's wording has an example.
+- The order of views and sessions that tie at one instant, where one robot ends and the next begins,
+  and the robots' order and durations. The model checks these too.
 - That the built program recovers the true visits from a made-up log of 120,000 lines, and prints the
   same when it's shuffled.
+
+These are checked as the input is read: that a cookie or an account isn't empty or damaged, that a
+time is in the years 0 to 9999, and that the options are in range.
 
 A log can't show who is at the keyboard. NOTES.md lists the cases where the rules have to guess.
