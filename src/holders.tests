@@ -65,3 +65,9 @@ test "a second account's sign-out contests a view, however the two names sort" {
   expect holders("0+ann 1/ 2-ann 2-bob") == "contested"
   expect holders("0+bob 1/ 2-ann 2-bob") == "contested"
 }
+
+test "a sign-in outlasts someone else's sign-out" {
+  expect holders("0+ann 1+bob 2-ann 3/") == "bob signed_in"
+  expect holders("0+ann 1+bob 2-ann 3/ 4+ann") == "bob signed_in"
+  expect holders("0+ann 1+bob 2-ann 3/ 4-ann") == "contested"
+}

@@ -22,6 +22,11 @@ test "two people who take turns at one computer have a session each" {
     == ["ann /a /b /d", "bob /c"]
 }
 
+test "a switch of accounts may log the new sign-in before the old sign-out" {
+  story = "0+ann 1/a 2+bob 3-ann 4/b 5/c 6+ann 7-bob 8/d"
+  expect outline([on_cookie("c", story)]) == ["ann /a /d", "bob /b /c"]
+}
+
 test "strangers on either side of someone's turn are kept apart" {
   story = "0-ann 1/a 2/b 3+bob 4/c 5-bob 6/d"
   expect outline([on_cookie("c", story)]) == ["? /a /b", "bob /c", "? /d"]
