@@ -150,6 +150,41 @@ pub proof fn browsing_is_joined_to_sign_in(
   prove not trail.is_contested(view.time)
 }
 
+// Whoever signs in keeps the rest of the sitting's views, until they sign out or there's another
+// sign-in. Only someone else's sign-out later in the sitting can put that in doubt, and even then
+// nobody else gets them.
+pub proof fn sign_in_lasts_until_ended(
+  held: HeldView,
+  sign_in: Sign,
+  views: [View],
+  signs: [Sign],
+  pause: Pause,
+) {
+  spec view = held.view
+  spec trail = trail_of(view.cookie, views, signs, pause)
+
+  require is_justified(held, views, signs, pause)
+  require signs.has(sign_in), sign_in.is_in, sign_in.cookie == view.cookie
+  require sign_in.time <= view.time, trail.is_near(sign_in, view.time)
+  require every other in trail.signs {
+    if other != sign_in and sign_in.time <= other.time <= view.time {
+      not other.is_in and (other.account != sign_in.account or other.time == sign_in.time)
+    }
+  }
+
+  spec is_in_doubt = any other in trail.signs {
+    not other.is_in
+      and other.account != sign_in.account
+      and other.time > view.time
+      and trail.is_near(other, view.time)
+  }
+
+  claim held.visitor() == :account(sign_in.account)
+    or is_in_doubt and held.holder is :unknown(:contested)
+
+  prove trail.signs.has(sign_in)
+}
+
 // On a cookie that two accounts use, no join reaches across a long pause.
 pub proof fn shared_cookie_joins_stay_in_sitting(
   held: HeldView,
