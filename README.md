@@ -71,8 +71,8 @@ the time of the sign-in or sign-out that it rests on.
 
 | Reason | When | Goes to |
 |-|-|-|
-| `contested` | The sitting points to two accounts: the view is between one's sign-in or sign-out and another's sign-out, or between one's sign-out and another's sign-in, or it depends on which of two accounts acted first at one instant | nobody |
-| `signed_in` | Someone signed in earlier in the sitting, and hasn't signed out or been replaced | that account |
+| `contested` | The sitting points to two accounts: one is signed in, and the next sign-in or sign-out is another's sign-out; or nobody is signed in, and the view is directly between one's sign-out and another's sign-in or sign-out; or it depends on which of two accounts acted first at one instant | nobody |
+| `signed_in` | Someone signed in earlier in the sitting, and hasn't signed out or been replaced by another sign-in. Someone else's sign-out doesn't end this | that account |
 | `before_sign_in`, `before_sign_out` | Someone signs in or out later in the sitting | the first to do so |
 | `signed_out` | Someone signed out earlier in the sitting | nobody |
 | `no_sign_in` | No account ever uses the cookie | nobody |
@@ -103,12 +103,12 @@ and robots that are handed to the printer. They hold for every log, `--pause` an
 - Every view in a session has the holder and the reason that the table above gives it.
   src/evidence.stet states that table exactly, and it allows just one answer for each view.
 - A join rests on a sign-in or sign-out of that account on the view's cookie, with no other at a time
-  between the two.
+  between the two, except that a sign-in outlasts other people's sign-outs.
 - Browsing that isn't a robot's is joined to a later sign-in in its sitting, unless another account
   is seen in that sitting by then. A view is only `contested` if two accounts are seen in its sitting.
-- If a cookie's latest sign-in or sign-out is one account's sign-in, less than a pause ago and with
-  no other at that instant, a view there is that account's, or is `contested` or a robot's. It never
-  goes to the next person.
+- Whoever signs in gets the sitting's views, robots' aside, until they sign out or there's another
+  sign-in, unless two accounts signed in at that instant. If someone else signs out later in the
+  sitting, a view may be `contested` instead, but it never goes to another account.
 - On a cookie that two accounts use, no join reaches across a long pause.
 - An account that has signed out, and not back in, gets no view on that cookie, unless it's seen
   there again later in the view's sitting.

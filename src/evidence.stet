@@ -48,8 +48,23 @@ pub spec fn Trail.is_shared(self) -> Bool {
   }
 }
 
+// The sign is the last sign-in before a view at this time, or ties for that.
+pub spec fn Trail.is_last_sign_in(self, sign: Sign, time: Moment) -> Bool {
+  @signs.has(sign)
+    and sign.is_in
+    and sign.time <= time
+    and every other in @signs { not (other.is_in and sign.time < other.time <= time) }
+}
+
+// By this time the sign's account has signed in, and hasn't signed out or been replaced.
+pub spec fn Trail.is_open(self, sign: Sign, time: Moment) -> Bool {
+  @is_last_sign_in(sign, time) and every other in @signs {
+    not (other.account == sign.account and sign.time < other.time <= time)
+  }
+}
+
 pub spec fn Trail.is_signed_in(self, time: Moment) -> Bool {
-  any sign in @signs { sign.is_in and @is_last(sign, time) and @is_near(sign, time) }
+  any sign in @signs { @is_open(sign, time) and @is_near(sign, time) }
 }
 
 pub spec fn Trail.has_earlier_in_sitting(self, time: Moment) -> Bool {
@@ -60,15 +75,15 @@ pub spec fn Trail.has_later_in_sitting(self, time: Moment) -> Bool {
   any sign in @signs { sign.time > time and @is_near(sign, time) }
 }
 
-// The sign is next to the view in its sitting, and suggests that its account made the view. A
-// sign-in doesn't while someone is signed in, and a sign-out doesn't if it ends the sitting's
-// signs.
+// The sign is in the view's sitting, and suggests that its account made the view. While someone is
+// signed in, that's the last sign-in, and the next sign if it's a sign-out. Otherwise it's the
+// signs on each side of the view, if there's one after it.
 pub spec fn Trail.points_to(self, sign: Sign, time: Moment) -> Bool {
   @is_near(sign, time)
-    and if sign.time <= time {
-      @is_last(sign, time) and (sign.is_in or @has_later_in_sitting(time))
+    and if @is_signed_in(time) {
+      @is_last_sign_in(sign, time) or not sign.is_in and @is_next(sign, time)
     } else {
-      @is_next(sign, time) and not (sign.is_in and @is_signed_in(time))
+      @is_last(sign, time) and @has_later_in_sitting(time) or @is_next(sign, time)
     }
 }
 
@@ -87,7 +102,7 @@ pub spec fn Trail.justifies(self, holder: Holder, time: Moment) -> Bool {
 
   is_alone = not @has_earlier_in_sitting(time) and not @has_later_in_sitting(time)
   match holder {
-    :known(:signed_in, sign) => sign.is_in and @is_last(sign, time) and @is_near(sign, time)
+    :known(:signed_in, sign) => @is_open(sign, time) and @is_near(sign, time)
     :known(:before_sign_in, sign) => {
       sign.is_in and @is_next(sign, time) and @is_near(sign, time) and not @is_signed_in(time)
     }
@@ -106,7 +121,8 @@ pub spec fn Trail.justifies(self, holder: Holder, time: Moment) -> Bool {
     :unknown(:no_sign_in) => @signs.is_empty()
     :unknown(:shared_cookie) => is_alone and @is_shared()
     :unknown(:signed_out) => {
-      not @has_later_in_sitting(time)
+      not @is_signed_in(time)
+        and not @has_later_in_sitting(time)
         and not (is_alone and @is_shared())
         and any sign in @signs { not sign.is_in and @is_last(sign, time) }
     }

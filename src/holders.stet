@@ -66,10 +66,15 @@ spec fn is_freshly_signed_in(sign: Sign, view: View, signs: [Sign], pause: Pause
     }
 }
 
-// The evidence is on the view's cookie, and nobody signed in or out there between the two.
+// The evidence is on the view's cookie, and nobody signed in or out there between the two, except
+// that a sign-in outlasts other people's sign-outs.
 spec fn is_nearest(evidence: Sign, view: View, signs: [Sign]) -> Bool {
   signs.has(evidence) and evidence.cookie == view.cookie and every other in signs {
     other.cookie != view.cookie
+      or evidence.is_in
+        and evidence.time < other.time
+        and not other.is_in
+        and other.account != evidence.account
       or not (evidence.time < other.time <= view.time or view.time < other.time < evidence.time)
   }
 }
@@ -92,8 +97,40 @@ pub spec fn is_fair(held: HeldView, signs: [Sign], pause: Pause) -> Bool {
   is_backed(held, signs) and respects_sign_ins(held, signs, pause)
 }
 
+// Returns, for each turn, the position of a sign-in that's still in force. One lasts until its own
+// account signs out, or there's a later sign-in.
+fn find_open_sign_ins(signs: [Sign]) -> List<Size?> {
+  claim are_open_sign_ins(result, signs)
+
+  var found: List<Size?> = [none]
+  var open = Map<Id, Size>()  // This only has several if they signed in at one instant.
+  for at, sign in signs {
+    invariant found.size == at + 1
+    invariant every turn, each in found { is_open_sign_in(each, signs, turn) }
+    invariant every account, position in open {
+      is_open_at(signs, position, at) and signs[position].account == account
+    }
+
+    invariant every position in 0..at {
+      if is_open_at(signs, position, at) { open.has(signs[position].account) }
+    }
+
+    if sign.is_in {
+      if not open.is_empty() and signs[open.value_at(0)].time != sign.time { open = Map() }
+      open[sign.account] = at
+    } else {
+      open.swap_remove(sign.account)
+    }
+
+    found.push(if open.is_empty() { none } else { open.value_at(0) })
+  }
+
+  found
+}
+
 // What's known about one cookie. Its signs are in order, with no repeats.
-type History { signs: List<Sign>, sittings: Sittings, is_shared: Bool }
+type History { signs: List<Sign>, open_sign_ins: List<Size?>, sittings: Sittings, is_shared: Bool }
+  claim are_open_sign_ins(@open_sign_ins, @signs)
   claim every j in 0..@signs.size {
     every i in 0..j { @signs[i] < @signs[j] }
   }
@@ -134,7 +171,8 @@ fn History.new(views: [View], take signs: List<Sign>, pause: Pause) -> History {
   prove every time in times_of(views, old signs) { times.has(time) }
   proof pauses.only_members_matter(times, times_of(views, old signs), pause)
   is_shared = signs.any(sign => sign.account != signs[0].account)
-  History { signs, sittings: Sittings(times, pause), is_shared }
+  open_sign_ins = find_open_sign_ins(signs)
+  History { signs, open_sign_ins, sittings: Sittings(times, pause), is_shared }
 }
 
 // Returns the sign at this position, if there's one and it's in the view's sitting.
@@ -157,11 +195,11 @@ fn History.holder(self, view: View, turn: Size) -> Holder {
   before = @sign_near(turn - 1, view)
   after = @sign_near(turn, view)
 
-  if before is some(sign_in) and sign_in.is_in {
+  if @open_sign_ins[turn] is some(at) and @sign_near(at, view) is some(sign_in) {
     // If someone else is the one to sign out, their sign-in is missing from the log.
     is_contradicted =
       after is some(next) and not next.is_in and (next.account != sign_in.account or @is_tied(turn))
-    if is_contradicted or @is_tied(turn - 1) { return :unknown(:contested) }
+    if is_contradicted or @is_tied(at) { return :unknown(:contested) }
     return :known(:signed_in, sign_in)
   }
 

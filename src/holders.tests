@@ -71,3 +71,15 @@ test "a sign-in outlasts someone else's sign-out" {
   expect holders("0+ann 1+bob 2-ann 3/ 4+ann") == "bob signed_in"
   expect holders("0+ann 1+bob 2-ann 3/ 4-ann") == "contested"
 }
+
+test "someone else's sign-out changes nothing about how a sign-in ends" {
+  expect holders("0+bob 1-ann 2/ 3-bob 4/") == "bob signed_in, signed_out"
+  expect holders("0+bob 1-ann 2/ 3+cy 4/") == "bob signed_in, cy signed_in"
+  expect holders("0+bob 1-ann 31/") == "shared_cookie"
+}
+
+test "tied sign-ins contest views until both accounts have signed out" {
+  (first, second) = each(("ann", "bob"), ("bob", "ann"))
+  expect holders("0+ann 0+bob 1-{first} 2/ 3-{second} 4/") == "contested, signed_out"
+  expect holders("0+ann 0+bob 1-{first} 2/ 3+{first} 4/") == "contested, {first} signed_in"
+}

@@ -44,11 +44,18 @@ fn place(view: View, human: [View], all_signs: [Sign], pause: Duration) -> Place
   before = past.filter(a => past.all(b => (b.time, b.is_in) <= (a.time, a.is_in)))
   after = future.filter(a => future.all(b => (b.time, b.is_in) >= (a.time, a.is_in)))
 
-  is_signed_in = before.any(sign => sign.is_in)
+  // Only its own account's sign-out ends the last sign-in.
+  sign_ins = past.filter(a => a.is_in and past.all(b => not b.is_in or b.time <= a.time))
+  is_signed_in = sign_ins.any(a => past.all(b => b.account != a.account or b.time <= a.time))
   if is_signed_in or not after.is_empty() {
-    claims = before + after.filter(sign => not (is_signed_in and sign.is_in))
+    claims = if is_signed_in {
+      sign_ins + after.filter(sign => not sign.is_in)
+    } else {
+      before + after
+    }
+
     if claims.any(sign => sign.account != claims[0].account) { return anonymous(view, "contested") }
-    if is_signed_in { return joined(view, "signed_in", before[0]) }
+    if is_signed_in { return joined(view, "signed_in", sign_ins[0]) }
     return joined(view, if after[0].is_in { "before_sign_in" } else { "before_sign_out" }, after[0])
   }
 

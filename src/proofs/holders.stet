@@ -9,6 +9,28 @@ spec fn History.tells_of(self, trail: Trail) -> Bool {
     and @is_shared == trail.is_shared()
 }
 
+// The sign at this position is a sign-in, which none of the others before this turn has ended.
+spec fn is_open_at(signs: [Sign], at: Int, turn: Int) -> Bool {
+  0 <= at < turn <= signs.size and signs[at].is_in and every later in at + 1..turn {
+    if signs[later].is_in {
+      signs[later].time == signs[at].time
+    } else {
+      signs[later].account != signs[at].account
+    }
+  }
+}
+
+spec fn is_open_sign_in(found: Size?, signs: [Sign], turn: Int) -> Bool {
+  match found {
+    some(at) => is_open_at(signs, at, turn)
+    none => every at in 0..turn { not is_open_at(signs, at, turn) }
+  }
+}
+
+spec fn are_open_sign_ins(found: [Size?], signs: [Sign]) -> Bool {
+  found.size == signs.size + 1 and every turn, each in found { is_open_sign_in(each, signs, turn) }
+}
+
 proof fn filter_is_sorted(signs: [Sign], cookie: Id) {
   require signs.is_sorted()
 
@@ -59,7 +81,36 @@ proof fn last_is_found(history: History, trail: Trail, time: Moment, turn: Size)
   claim trail.is_last(last, time)
   claim every sign in trail.signs { trail.is_last(sign, time) == is_tie(sign, last) }
   claim trail.has_earlier_in_sitting(time) == trail.is_near(last, time)
-  claim trail.is_signed_in(time) == (last.is_in and trail.is_near(last, time))
+}
+
+proof fn open_at_is_open(history: History, trail: Trail, time: Moment, turn: Size, at: Int) {
+  require history.tells_of(trail), turn <= history.signs.size, 0 <= at < history.signs.size
+  require every position, sign in history.signs { (position < turn) == (sign.time <= time) }
+
+  claim is_open_at(history.signs, at, turn) == trail.is_open(history.signs[at], time)
+}
+
+// The history's open sign-in stands for all that tie with it.
+proof fn open_is_found(history: History, trail: Trail, time: Moment, turn: Size) {
+  require history.tells_of(trail), turn <= history.signs.size
+  require every at, sign in history.signs { (at < turn) == (sign.time <= time) }
+
+  claim if history.open_sign_ins[turn] is some(at) {
+    at < turn
+      and trail.is_open(history.signs[at], time)
+      and trail.is_signed_in(time) == trail.is_near(history.signs[at], time)
+      and every sign in trail.signs {
+        trail.is_last_sign_in(sign, time) == is_tie(sign, history.signs[at])
+      }
+  } else {
+    not trail.is_signed_in(time)
+  }
+
+  prove every at, sign in history.signs {
+    is_open_at(history.signs, at, turn) == trail.is_open(sign, time)
+  } by {
+    open_at_is_open(history, trail, time, turn, at)
+  }
 }
 
 proof fn next_is_found(history: History, trail: Trail, time: Moment, turn: Size) {
@@ -77,6 +128,12 @@ proof fn holder_is_justified(history: History, view: View, turn: Size, trail: Tr
   require every at, sign in history.signs { (at < turn) == (sign.time <= view.time) }
 
   claim trail.justifies(history.holder(view, turn), view.time)
+
+  open_is_found(history, trail, view.time, turn)
+  if history.open_sign_ins[turn] is some(at) {
+    nearness_is_found(history, trail, history.signs[at], view.time)
+    ties_are_found(history, at)
+  }
 
   if turn > 0 {
     last_is_found(history, trail, view.time, turn)
