@@ -83,13 +83,6 @@ proof fn last_is_found(history: History, trail: Trail, time: Moment, turn: Size)
   claim trail.has_earlier_in_sitting(time) == trail.is_near(last, time)
 }
 
-proof fn open_at_is_open(history: History, trail: Trail, time: Moment, turn: Size, at: Int) {
-  require history.tells_of(trail), turn <= history.signs.size, 0 <= at < history.signs.size
-  require every position, sign in history.signs { (position < turn) == (sign.time <= time) }
-
-  claim is_open_at(history.signs, at, turn) == trail.is_open(history.signs[at], time)
-}
-
 // The history's open sign-in stands for all that tie with it.
 proof fn open_is_found(history: History, trail: Trail, time: Moment, turn: Size) {
   require history.tells_of(trail), turn <= history.signs.size
@@ -108,8 +101,6 @@ proof fn open_is_found(history: History, trail: Trail, time: Moment, turn: Size)
 
   prove every at, sign in history.signs {
     is_open_at(history.signs, at, turn) == trail.is_open(sign, time)
-  } by {
-    open_at_is_open(history, trail, time, turn, at)
   }
 }
 
