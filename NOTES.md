@@ -6,19 +6,34 @@ SPEC.md is a short brief. These are the choices that its owner is likeliest to w
   go to Ann, who was signed in. If Bob looked at a few pages first, the log can't show it.
 - **And if there's a long pause before Bob's sitting?** That sitting's views go to Bob, though Ann
   never signed out. If she was the one browsing just before he signed in, the log can't show it.
+- **What does Ann's sign-out mean while Bob is signed in?** It may be logged late, or her sign-in may
+  be missing. Bob keeps the views after it, and his views before it are `contested`. If sign-outs
+  are often late, as when the server expires a sign-in, it would be better to ignore hers.
+- **Does a sign-out show who was browsing just before it?** It's taken to. So if Bob browses after a
+  long pause, and the site logs Ann's sign-out as he signs in, those views go to Ann.
+- **Does a sign-in last through a long pause on a shared cookie?** No. Once a second account has used
+  a cookie, at any time in the log, Ann's sittings there are anonymous unless she signs in or out.
+  They could go to whoever last signed in, at the risk of merging two people.
 - **Is the page after a sign-out still that person's?** It stays anonymous, since a sign-out is how
   people hand a computer over. That can add a short visit for each sign-out.
 - **How far does a sign-in reach on a cookie that only one account uses?** To all earlier and later
   browsing, up to a sign-out. A guest who never signs in is taken for that account.
 - **What is a long pause, and a robot's rhythm?** 30 minutes, and ten evenly spaced views in a row.
   Options change both.
+- **Should a rhythm allow for bursts, and for times in whole seconds?** It doesn't. A monitor that
+  fetches two pages 0.2s apart each minute is taken for a person. In a log of whole seconds, so is
+  one that polls every 2.5s, and a person who views a page in each of ten seconds in a row is a robot.
+- **Should repeats and placeholders be refused?** They aren't. A file that's named twice, or two that
+  overlap, count those views twice. A stand-in such as "-" or " " is an ordinary cookie or account,
+  so everyone who has it is taken for one visitor.
 
 ## Rules that must always hold
 1. Every page view lands in exactly one session or in the robot list.
 2. Two different accounts never share a session, even on one cookie.
 3. Shuffling the input lines doesn't change the sessions.
 4. A view is only joined to an account that used its cookie, and never across someone else's
-   sign-in. The report gives the reason.
+   sign-in. The report gives the reason. While someone who signed in during the sitting is still
+   signed in, no other account gets the cookie's views.
 5. A person's activity is cut at every long pause, and nowhere else, whatever devices they use.
 6. Only traffic with a regular rhythm is set aside as a robot's.
 
@@ -29,9 +44,10 @@ SPEC.md is a short brief. These are the choices that its owner is likeliest to w
 - A sign-in or sign-out keeps a sitting going, but only views keep a session going, or make one.
 - Cookies, accounts and pages are strings, compared exactly. A cookie or an account can't be empty or
   hold U+FFFD, the mark of damaged text. Blank lines are skipped.
-- Times are kept to the microsecond, must be in the years 0 to 9999, and are printed in UTC.
+- Times are kept to the microsecond, must be in the years 0 to 9999, and are printed in UTC. A leap
+  second is read as the second after it.
 - A rhythm is looked for on each cookie, signed in or not, so a robot that keeps no cookie is missed.
-  Regular runs with no other view between them are listed as one robot.
+  Regular runs with no other view between them are listed as one robot, even if they're months apart.
 - Sessions are listed by their start, and then robots by cookie and time.
 - The text report shows a control character as U+FFFD. The JSON report keeps it.
 - If the output can't be written, the exit code is 3, or 141 for a closed pipe.
