@@ -130,6 +130,94 @@ test "views with one reason share a line, unless they rest on different sign-ins
   })
 }
 
+// The lines for a story on the cookie "pc" that begins at nine on 4 January 2027.
+fn morning(story: Str) -> Text {
+  json_lines(on_cookie("pc", story)).replace("1970-01-01T00:", "2027-01-04T09:")
+}
+
+test "the page that a sign-out lands on ends that visit, whoever signs in next" with scenarios {
+  input = morning("0+ann 1/orders 2-ann 2:01/bye 2:40/login 3+bob 3:01/home")
+  expected = """
+    Session 1: account ann
+      2027-01-04T09:01:00Z for 1m1s, 2 page views
+      entry /orders
+      exit  /bye
+      1 page view on pc: signed in since 2027-01-04T09:00:00Z
+      1 page view on pc: just after the sign-out at 2027-01-04T09:02:00Z
+
+    Session 2: anonymous
+      2027-01-04T09:02:40Z for 0s, 1 page view
+      entry /login
+      exit  /login
+      1 page view on pc: two accounts could claim it
+
+    Session 3: account bob
+      2027-01-04T09:03:01Z for 0s, 1 page view
+      entry /home
+      exit  /home
+      1 page view on pc: signed in since 2027-01-04T09:03:00Z
+
+    4 page views in 3 sessions, and 0 page views by robots
+
+    """
+  with_tool(() => {
+    expect run_command("", input: input) == CommandResult { stdout: expected }
+  })
+}
+
+test "a sign-out keeps the views from its instant to 5 seconds later" with scenarios {
+  input = morning("0/orders 1-ann 1/logout 1:05/bye 1:06/news")
+  own = [
+    `{"type":"session","account":"ann","start":"2027-01-04T09:00:00Z","duration_seconds":65,`,
+    `"entry_page":"/orders","exit_page":"/bye","views":[`,
+    `{"time":"2027-01-04T09:00:00Z","cookie":"pc","page":"/orders",`,
+    `"reason":"before_sign_out","evidence_time":"2027-01-04T09:01:00Z"},`,
+    `{"time":"2027-01-04T09:01:00Z","cookie":"pc","page":"/logout",`,
+    `"reason":"after_sign_out","evidence_time":"2027-01-04T09:01:00Z"},`,
+    `{"time":"2027-01-04T09:01:05Z","cookie":"pc","page":"/bye",`,
+    `"reason":"after_sign_out","evidence_time":"2027-01-04T09:01:00Z"}]}`,
+  ].join("")
+  anonymous = [
+    `{"type":"session","account":null,"start":"2027-01-04T09:01:06Z","duration_seconds":0,`,
+    `"entry_page":"/news","exit_page":"/news","views":[`,
+    `{"time":"2027-01-04T09:01:06Z","cookie":"pc","page":"/news",`,
+    `"reason":"signed_out","evidence_time":null}]}`,
+  ].join("")
+  with_tool(() => {
+    expect run_command("--json", input: input) == CommandResult { stdout: "{own}\n{anonymous}\n" }
+  })
+}
+
+test "a sign-out keeps no view if someone is signed in, or if it ties" with scenarios {
+  kiosk = morning("5-di 5-ed 5:01/bye").replace("pc", "kiosk")
+  input = "{morning("0+bob 0:10/b1 1-cy 1:01/b2")}\n{kiosk}"
+  expected = """
+    Session 1: anonymous
+      2027-01-04T09:00:10Z for 0s, 1 page view
+      entry /b1
+      exit  /b1
+      1 page view on pc: two accounts could claim it
+
+    Session 2: account bob
+      2027-01-04T09:01:01Z for 0s, 1 page view
+      entry /b2
+      exit  /b2
+      1 page view on pc: signed in since 2027-01-04T09:00:00Z
+
+    Session 3: anonymous
+      2027-01-04T09:05:01Z for 0s, 1 page view
+      entry /bye
+      exit  /bye
+      1 page view on kiosk: after a sign-out
+
+    3 page views in 3 sessions, and 0 page views by robots
+
+    """
+  with_tool(() => {
+    expect run_command("", input: input) == CommandResult { stdout: expected }
+  })
+}
+
 test "an empty log has no sessions" with scenarios {
   with_tool(() => {
     expect run_command("")

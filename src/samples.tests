@@ -3,12 +3,15 @@ import random
 import ./events { Events, Sign, View }
 
 // Each word is a minute and what happened then on the cookie, as in "0/home 1+ann 5-ann": a view of
-// /home, Ann's sign-in and her sign-out.
+// /home, Ann's sign-in and her sign-out. A minute may have seconds, as in "5:01/bye".
 pub fn on_cookie(cookie: Str, story: Str) -> Events {
   var log = Events {}
   for word in story.words() {
-    at = word.bytes.find_where(byte => not byte.is_digit()) else panic("an action")
-    time = Moment.epoch() + 1m * (word[..at].to_int() else panic("a minute"))
+    at = word.bytes.find_where(byte => byte is '/' | '+' | '-') else panic("an action")
+    (minute, second) = word[..at].cut(':')
+    time = Moment.epoch()
+      + 1m * (minute.to_int() else panic("a minute"))
+      + 1s * ((second else "0").to_int() else panic("a second"))
     if word[at] == '/' {
       log.views.push(View { cookie, time, page: word[at..] })
     } else {
