@@ -201,6 +201,34 @@ pub proof fn sign_in_lasts_until_ended(
   prove trail.signs.has(sign_in)
 }
 
+// Signing out adds no visit. Whoever signs in and then out, with no other sign meanwhile, gets the
+// sitting's views from their sign-in until 5 seconds after their sign-out.
+pub proof fn sign_out_adds_no_visit(
+  held: HeldView,
+  sign_in: Sign,
+  sign_out: Sign,
+  views: [View],
+  signs: [Sign],
+  pause: Pause,
+) {
+  spec view = held.view
+  spec trail = trail_of(view.cookie, views, signs, pause)
+
+  require is_justified(held, views, signs, pause)
+  require trail.signs.has(sign_in), sign_in.is_in, trail.signs.has(sign_out), not sign_out.is_in
+  require sign_in.account == sign_out.account, sign_in.time < sign_out.time
+  require sign_in.time <= view.time, view.time - sign_out.time <= 5s
+  require trail.is_near(sign_out, view.time)
+  require every other in trail.signs {
+    other == sign_in
+      or other == sign_out
+      or other.time < sign_in.time
+      or other.time > sign_out.time and other.time > view.time
+  }
+
+  claim held.visitor() == :account(sign_in.account)
+}
+
 // On a cookie that two accounts use, no join reaches across a long pause.
 pub proof fn shared_cookie_joins_stay_in_sitting(
   held: HeldView,

@@ -27,8 +27,8 @@ def view(second, cookie, page):
     return key
 
 
-def visit(second, account, cookies):
-    """On each device in turn, browses, signs in and browses on."""
+def visit(second, account, cookies, signs_out=False):
+    """On each device in turn, browses, signs in and browses on, and then perhaps signs out."""
     seen = []
     for cookie in cookies:
         sign_in_after = rng.randrange(4)
@@ -37,6 +37,9 @@ def visit(second, account, cookies):
             seen.append(view(second, cookie, f"/products/{rng.randrange(500)}"))
             if step == sign_in_after:
                 event("sign_in", second + 1, cookie, account=account)
+    if signs_out:
+        event("sign_out", second + 9, cookie, account=account)
+        seen.append(view(second + 9 + rng.randrange(6), cookie, "/bye"))
     visits[account, tuple(seen)] += 1
 
 
@@ -60,6 +63,11 @@ for beat in range(HOUSEHOLDS * 10):
     robot_views[view(beat * 60 + rng.randrange(3), "monitor", "/health")] += 1
 for guest in range(HOUSEHOLDS):
     visit(guest * 7200, f"guest{guest}", ["kiosk"])
+
+# Customers who always sign out, on a computer of their own and on one that they all use.
+for customer in range(HOUSEHOLDS):
+    for hour, cookie in [(0, f"desk{customer}"), (1.5, "library")]:
+        visit(customer * 14400 + hour * 3600, f"customer{customer}", [cookie], signs_out=True)
 
 output = run("--json")
 found_visits, found_robot_views = Counter(), Counter()
