@@ -14,8 +14,6 @@ SPEC.md is a short brief. These are the choices that its owner is likeliest to w
 - **Does a sign-in last through a long pause on a shared cookie?** No. Once a second account has used
   a cookie, at any time in the log, Ann's sittings there are anonymous unless she signs in or out.
   They could go to whoever last signed in, at the risk of merging two people.
-- **Is the page after a sign-out still that person's?** It stays anonymous, since a sign-out is how
-  people hand a computer over. That can add a short visit for each sign-out.
 - **How far does a sign-in reach on a cookie that only one account uses?** To all earlier and later
   browsing, up to a sign-out. A guest who never signs in is taken for that account.
 - **What is a long pause, and a robot's rhythm?** 30 minutes, and ten evenly spaced views in a row.
@@ -36,8 +34,11 @@ SPEC.md is a short brief. These are the choices that its owner is likeliest to w
    signed in, no other account gets the cookie's views.
 5. A person's activity is cut at every long pause, and nowhere else, whatever devices they use.
 6. Only traffic with a regular rhythm is set aside as a robot's.
+7. An account that has signed out, and not back in, gets no view on that cookie more than 5 seconds
+   later, unless it's seen there again later in that view's sitting.
 
 ## Other rules
+- If an account signs out twice, the second sign-out has a landing page of its own.
 - At one instant on a cookie, sign-outs come first, then sign-ins, then views.
 - Views at one instant are ordered by cookie and then by page, which settles entry and exit pages.
 - A repeated view line is another view. A repeated sign-in or sign-out line changes nothing.

@@ -71,6 +71,7 @@ the time of the sign-in or sign-out that it rests on.
 
 | Reason | When | Goes to |
 |-|-|-|
+| `after_sign_out` | Nobody is signed in, and the cookie's last sign-in or sign-out is a sign-out in this sitting, 0 to 5 seconds before the view. No other account signed out at that instant | that account |
 | `contested` | The sitting points to two accounts: one is signed in, and the next sign-in or sign-out is another's sign-out; or nobody is signed in, and the view is directly between one's sign-out and another's sign-in or sign-out; or it depends on which of two accounts acted first at one instant | nobody |
 | `signed_in` | Someone signed in earlier in the sitting, and hasn't signed out or been replaced by another sign-in. Someone else's sign-out doesn't end this | that account |
 | `before_sign_in`, `before_sign_out` | Someone signs in or out later in the sitting | the first to do so |
@@ -110,8 +111,10 @@ and robots that are handed to the printer. They hold for every log, `--pause` an
   sign-in, unless two accounts signed in at that instant. If someone else signs out later in the
   sitting, a view may be `contested` instead, but it never goes to another account.
 - On a cookie that two accounts use, no join reaches across a long pause.
-- An account that has signed out, and not back in, gets no view on that cookie, unless it's seen
-  there again later in the view's sitting.
+- An account that has signed out, and not back in, gets no view on that cookie more than 5 seconds
+  after its last sign-out, unless it's seen there again later in the view's sitting.
+- Whoever signs in and then out, with no other sign-in or sign-out meanwhile, gets the views in the
+  sign-out's sitting, robots' aside, from their sign-in until 5 seconds after their sign-out.
 
 **Sessions**
 - A session is one person's. Its views are all joined to one account, or else are all anonymous and
@@ -127,7 +130,7 @@ These are only tested:
   output is compared with a plain model's on 300 random logs, and each reason's wording has an example.
 - The order of views and sessions that tie at one instant, where one robot ends and the next begins,
   and the robots' order and durations. The model checks these too.
-- That the built program recovers the true visits from a made-up log of 120,000 lines, and prints the
+- That the built program recovers the true visits from a made-up log of 148,000 lines, and prints the
   same when it's shuffled.
 
 These are checked as the input is read: that a cookie or an account isn't empty or damaged, that a

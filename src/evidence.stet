@@ -75,6 +75,20 @@ pub spec fn Trail.has_later_in_sitting(self, time: Moment) -> Bool {
   any sign in @signs { sign.time > time and @is_near(sign, time) }
 }
 
+// A view at this time is a page that the sign-out led to.
+pub spec fn Trail.is_landing(self, sign: Sign, time: Moment) -> Bool {
+  not @is_signed_in(time)
+    and not sign.is_in
+    and @is_last(sign, time)
+    and @is_near(sign, time)
+    and time - sign.time <= 5s
+    and every other in @signs { not @is_last(other, time) or other.account == sign.account }
+}
+
+pub spec fn Trail.has_just_signed_out(self, time: Moment) -> Bool {
+  any sign in @signs { @is_landing(sign, time) }
+}
+
 // The sign is in the view's sitting, and suggests that its account made the view. While someone is
 // signed in, that's the last sign-in, and the next sign if it's a sign-out. Otherwise it's the
 // signs on each side of the view, if there's one after it.
@@ -98,6 +112,10 @@ pub spec fn Trail.is_contested(self, time: Moment) -> Bool {
 // The holder and its reason are true of a view at this time.
 pub spec fn Trail.justifies(self, holder: Holder, time: Moment) -> Bool {
   opaque
+  if @has_just_signed_out(time) {
+    return holder is :known(:after_sign_out, sign) and @is_landing(sign, time)
+  }
+
   if @is_contested(time) { return holder is :unknown(:contested) }
 
   is_alone = not @has_earlier_in_sitting(time) and not @has_later_in_sitting(time)
@@ -126,7 +144,7 @@ pub spec fn Trail.justifies(self, holder: Holder, time: Moment) -> Bool {
         and not (is_alone and @is_shared())
         and any sign in @signs { not sign.is_in and @is_last(sign, time) }
     }
-    :unknown(:contested) => false
+    :known(:after_sign_out, _) | :unknown(:contested) => false
   }
 }
 
@@ -247,8 +265,8 @@ pub proof fn shared_cookie_joins_stay_in_sitting(
   }
 }
 
-// An account that has signed out, and not back in, is given no view on that cookie unless it's seen
-// there again later in the view's sitting.
+// An account that has signed out, and not back in, is given no view on that cookie more than 5
+// seconds later, unless it's seen there again later in the view's sitting.
 pub proof fn sign_out_ends_hold(
   held: HeldView,
   sign_out: Sign,
@@ -264,10 +282,10 @@ pub proof fn sign_out_ends_hold(
   require sign_out.time <= view.time
   require every own in signs {
     if own.cookie == view.cookie and own.account == sign_out.account {
-      if own.time <= view.time {
-        not own.is_in or own.time < sign_out.time
+      if own.is_in and own.time <= view.time {
+        own.time < sign_out.time
       } else {
-        not trail.is_near(own, view.time)
+        view.time - own.time > 5s or not trail.is_near(own, view.time)
       }
     }
   }

@@ -5,8 +5,12 @@ import ./pauses { Pause, Sittings }
 
 part proofs/holders
 
+// How long the page that a sign-out leads to may take to be shown.
+const max_landing_delay = 5s
+
 // Why a view is joined to an account. A report ends each phrase with the time of the evidence.
 pub table JoinReason | phrase: Str {
+  after_sign_out     | "just after the sign-out at"
   signed_in          | "signed in since"
   before_sign_in     | "same sitting as the later sign-in at"
   before_sign_out    | "same sitting as the later sign-out at"
@@ -201,6 +205,13 @@ fn History.holder(self, view: View, turn: Size) -> Holder {
       after is some(next) and not next.is_in and (next.account != sign_in.account or @is_tied(turn))
     if is_contradicted or @is_tied(at) { return :unknown(:contested) }
     return :known(:signed_in, sign_in)
+  }
+
+  // Nobody is signed in, so `before` is a sign-out.
+  if before is some(left)
+      and view.time - left.time <= max_landing_delay
+      and not @is_tied(turn - 1) {
+    return :known(:after_sign_out, left)
   }
 
   if after is some(next) {

@@ -58,7 +58,28 @@ test "nothing is joined across a long pause on a cookie that two accounts use" {
 }
 
 test "a sign-out ends the account's hold, until a sitting in which it's seen again" {
-  expect holders("0+ann 1-ann 1/ 100/ 200/ 201+ann") == "signed_out, signed_out, ann before_sign_in"
+  expect holders("0+ann 1-ann 1/ 1:06/ 100/ 200/ 201+ann")
+    == "ann after_sign_out, signed_out, signed_out, ann before_sign_in"
+}
+
+test "a sign-out's landing page comes before every other reason" {
+  next = each("", "2+ann", "2-ann", "2+bob", "2-bob", "2+ann 2+bob", "1:06+bob")
+  expect holders("1-ann 1:05/ {next}") == "ann after_sign_out"
+}
+
+test "only the cookie's last sign has a landing page" {
+  expect holders("0-ann 0:01-bob 0:02/") == "bob after_sign_out"
+  expect holders("0-ann 0:01+bob 0:02/") == "bob signed_in"
+  expect holders("0-ann 0+bob 0/") == "bob signed_in"
+  expect holders("0-ann 0-ann 0:01/ 1-ann 1:01/") == "ann after_sign_out, ann after_sign_out"
+}
+
+test "a landing page is within 5 seconds to the microsecond, and in the sign-out's sitting" {
+  (delay, pause, is_joined): (Duration, Pause, Bool) =
+    each((5s, 30m, true), (5s + 1us, 30m, false), (2s - 1us, 2s, true), (2s, 2s, false))
+  view = View { cookie: "c", time: Moment.epoch() + delay, page: "/" }
+  held = attribute([view], on_cookie("c", "0-ann").signs, pause)[0]
+  expect (held.visitor() == :account("ann")) == is_joined
 }
 
 test "a second account's sign-out contests a view, however the two names sort" {

@@ -85,6 +85,7 @@ test "a long pause is 30 minutes by default, to the microsecond" with scenarios 
 
 // Each story has one view, at minute 60.
 table Example     | story: Str          | visitor: Str  | wording: Str {
+  after_sign_out  | "59:59-ann 60/"     | "account ann" | "just after the sign-out at 1970-01-01T00:59:59Z"
   signed_in       | "59+ann 60/"        | "account ann" | "signed in since 1970-01-01T00:59:00Z"
   before_sign_in  | "60/ 61+ann"        | "account ann" | "same sitting as the later sign-in at 1970-01-01T01:01:00Z"
   before_sign_out | "60/ 62-ann"        | "account ann" | "same sitting as the later sign-out at 1970-01-01T01:02:00Z"

@@ -47,6 +47,11 @@ fn place(view: View, human: [View], all_signs: [Sign], pause: Duration) -> Place
   // Only its own account's sign-out ends the last sign-in.
   sign_ins = past.filter(a => a.is_in and past.all(b => not b.is_in or b.time <= a.time))
   is_signed_in = sign_ins.any(a => past.all(b => b.account != a.account or b.time <= a.time))
+  if not is_signed_in and before.first() is some(last) and not last.is_in {
+    is_alone = before.all(sign => sign.account == last.account)
+    if is_alone and view.time <= last.time + 5s { return joined(view, "after_sign_out", last) }
+  }
+
   if is_signed_in or not after.is_empty() {
     claims = if is_signed_in {
       sign_ins + after.filter(sign => not sign.is_in)

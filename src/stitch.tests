@@ -42,6 +42,11 @@ test "a page that refreshes itself doesn't keep a sitting alive" {
   expect outline([log]) == ["ann /a", "bob /b"]
 }
 
+test "a robot's view just after a sign-out is still set aside" {
+  refreshes = List.filled_by(10, at => "{1 + at}:01/live").join(" ")
+  expect outline([on_cookie("c", "0+ann 0:07/a 1-ann {refreshes}")]) == ["ann /a"]
+}
+
 fn placed(held: HeldView, session: Session) -> Placed {
   account: Text? = if session.visitor() is :account(name) { name } else { none }
   match held.holder {
@@ -88,13 +93,14 @@ test "any log at all matches the model" (log: Events, pause: Pause) {
 // Random logs seldom have three or more signs that tie in just the wrong way.
 test "every arrangement of two accounts' signs around a view matches the model" {
   set_time_limit(120s)
+  view = each("3/", "2:05/")
   signs = ["1", "2", "4", "5"].flat_map(minute => {
     ["+ann", "-ann", "+bob", "-bob"].map(action => "{minute}{action}")
   })
 
   for choice in 0..1 << signs.size {
     if u32(choice).count_ones() > 5 { continue }
-    var story = "3/"
+    var story: Text = view
     for bit, sign in signs {
       if ((choice >> bit) & 1) == 1 { story += " {sign}" }
     }

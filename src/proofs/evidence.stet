@@ -18,6 +18,8 @@ proof fn same_events_same_verdict(a: Trail, b: Trail, holder: Holder, time: Mome
   prove a.is_signed_in(time) == b.is_signed_in(time)
   prove a.has_earlier_in_sitting(time) == b.has_earlier_in_sitting(time)
   prove a.has_later_in_sitting(time) == b.has_later_in_sitting(time)
+  prove every sign: Sign { a.is_landing(sign, time) == b.is_landing(sign, time) }
+  prove a.has_just_signed_out(time) == b.has_just_signed_out(time)
   prove every sign: Sign { a.points_to(sign, time) == b.points_to(sign, time) }
   prove a.is_contested(time) == b.is_contested(time)
 }

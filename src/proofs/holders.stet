@@ -142,5 +142,8 @@ proof fn holder_is_justified(history: History, view: View, turn: Size, trail: Tr
     prove not trail.has_later_in_sitting(view.time)
   }
 
-  prove trail.is_contested(view.time) == (history.holder(view, turn) is :unknown(:contested))
+  holder = history.holder(view, turn)
+  prove trail.has_just_signed_out(view.time) == (holder is :known(:after_sign_out, _))
+  prove trail.has_just_signed_out(view.time)
+    or trail.is_contested(view.time) == (holder is :unknown(:contested))
 }
