@@ -219,6 +219,48 @@ test "a sign-out keeps no view if someone is signed in, or if it ties" with scen
   })
 }
 
+test "a late sign-out doesn't split the next person's visit" with scenarios {
+  input = morning("0+ann 0:01/a 1+bob 1:01/b1 1:40/b2 2-ann 2:01/b3")
+  expected = """
+    Session 1: account ann
+      2027-01-04T09:00:01Z for 0s, 1 page view
+      entry /a
+      exit  /a
+      1 page view on pc: signed in since 2027-01-04T09:00:00Z
+
+    Session 2: account bob
+      2027-01-04T09:01:01Z for 1m0s, 3 page views
+      entry /b1
+      exit  /b3
+      3 page views on pc: signed in since 2027-01-04T09:01:00Z
+
+    4 page views in 2 sessions, and 0 page views by robots
+
+    """
+  with_tool(() => expect run_command("", input: input) == CommandResult { stdout: expected })
+}
+
+test "a late sign-out claims no landing page, and cuts no anonymous session" with scenarios {
+  input = morning("0+ann 1+bob 1:01/b 1:30-bob 2:30/news 3:20-ann 3:21/jobs")
+  expected = """
+    Session 1: account bob
+      2027-01-04T09:01:01Z for 0s, 1 page view
+      entry /b
+      exit  /b
+      1 page view on pc: signed in since 2027-01-04T09:01:00Z
+
+    Session 2: anonymous
+      2027-01-04T09:02:30Z for 51s, 2 page views
+      entry /news
+      exit  /jobs
+      2 page views on pc: after a sign-out
+
+    3 page views in 2 sessions, and 0 page views by robots
+
+    """
+  with_tool(() => expect run_command("", input: input) == CommandResult { stdout: expected })
+}
+
 test "an empty log has no sessions" with scenarios {
   with_tool(() => {
     expect run_command("")
