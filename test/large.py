@@ -69,6 +69,12 @@ for customer in range(HOUSEHOLDS):
     for hour, cookie in [(0, f"desk{customer}"), (1.5, "library")]:
         visit(customer * 14400 + hour * 3600, f"customer{customer}", [cookie], signs_out=True)
 
+# The server logs each patient's sign-out when their sign-in expires, during the next one's visit.
+for patient in range(HOUSEHOLDS):
+    visit(patient * 7200, f"patient{patient}", ["clinic"])
+    event("sign_out", (patient + 1) * 7200 + 1600, "clinic", account=f"patient{patient}")
+visit(HOUSEHOLDS * 7200, "nurse", ["clinic"])
+
 output = run("--json")
 found_visits, found_robot_views = Counter(), Counter()
 for item in map(json.loads, output.splitlines()):
