@@ -6,9 +6,6 @@ SPEC.md is a short brief. These are the choices that its owner is likeliest to w
   go to Ann, who was signed in. If Bob looked at a few pages first, the log can't show it.
 - **And if there's a long pause before Bob's sitting?** That sitting's views go to Bob, though Ann
   never signed out. If she was the one browsing just before he signed in, the log can't show it.
-- **What does Ann's sign-out mean while Bob is signed in?** It may be logged late, or her sign-in may
-  be missing. Bob keeps the views after it, and his views before it are `contested`. If sign-outs
-  are often late, as when the server expires a sign-in, it would be better to ignore hers.
 - **Does a sign-out show who was browsing just before it?** It's taken to. So if Bob browses after a
   long pause, and the site logs Ann's sign-out as he signs in, those views go to Ann.
 - **Does a sign-in last through a long pause on a shared cookie?** No. Once a second account has used
@@ -36,13 +33,17 @@ SPEC.md is a short brief. These are the choices that its owner is likeliest to w
 6. Only traffic with a regular rhythm is set aside as a robot's.
 7. An account that has signed out, and not back in, gets no view on that cookie more than 5 seconds
    later, unless it's seen there again later in that view's sitting.
+8. Adding a late sign-out to a log never changes the report.
 
 ## Other rules
-- If an account signs out twice, the second sign-out has a landing page of its own.
+- If an account signs out twice, the second has a landing page of its own, unless it's late.
+- A sign-out at the very instant of the next person's sign-in isn't late, and nor is one whose
+  sign-in tied with the last other.
 - At one instant on a cookie, sign-outs come first, then sign-ins, then views.
 - Views at one instant are ordered by cookie and then by page, which settles entry and exit pages.
 - A repeated view line is another view. A repeated sign-in or sign-out line changes nothing.
-- A sign-in or sign-out keeps a sitting going, but only views keep a session going, or make one.
+- A sign-in, or a sign-out that isn't late, keeps a sitting going, but only views keep a session
+  going, or make one.
 - Cookies, accounts and pages are strings, compared exactly. A cookie or an account can't be empty or
   hold U+FFFD, the mark of damaged text. Blank lines are skipped.
 - Times are kept to the microsecond, must be in the years 0 to 9999, and are printed in UTC. A leap

@@ -65,6 +65,11 @@ Sign-outs are optional, but help to tell people apart. Other fields are ignored.
 than a tenth of the shortest gap, and no more than 5 seconds. Views at one instant count as one. The
 cookie's other views are kept.
 
+**Late sign-outs.** A server may log Ann's sign-out when her sign-in expires, after Bob has taken
+over. A sign-out is *late* if, on its cookie and before its instant, its account has signed in, and
+another account has signed in after the last of those sign-ins. Its line must be valid, but it's
+otherwise ignored, and "sign-out" below means any other.
+
 **Who held the cookie.** A *sitting* is a run of the remaining events on one cookie with no long
 pause. Each view gets the first reason that fits. `--json` gives the reason's name, and for a join,
 the time of the sign-in or sign-out that it rests on.
@@ -94,7 +99,8 @@ and robots that are handed to the printer. They hold for every log, `--pause` an
 **The whole log**
 - That step always ends, and never crashes unless memory runs out.
 - Every page view is in exactly one session or in the robot list, and none is made up.
-- The order of the events doesn't change the result.
+- The order of the events doesn't change the result, and nor does adding a late sign-out. Every
+  other sign-in and sign-out counts.
 
 **Robots**
 - A view is set aside exactly when it's in an evenly spaced run, as described above.
@@ -112,7 +118,8 @@ and robots that are handed to the printer. They hold for every log, `--pause` an
   sitting, a view may be `contested` instead, but it never goes to another account.
 - On a cookie that two accounts use, no join reaches across a long pause.
 - An account that has signed out, and not back in, gets no view on that cookie more than 5 seconds
-  after its last sign-out, unless it's seen there again later in the view's sitting.
+  after its last sign-out, unless it's seen there again later in the view's sitting. That holds even
+  if it signed out late.
 - Whoever signs in and then out, with no other sign-in or sign-out meanwhile, gets the views in the
   sign-out's sitting, robots' aside, from their sign-in until 5 seconds after their sign-out.
 
@@ -130,7 +137,7 @@ These are only tested:
   output is compared with a plain model's on 300 random logs, and each reason's wording has an example.
 - The order of views and sessions that tie at one instant, where one robot ends and the next begins,
   and the robots' order and durations. The model checks these too.
-- That the built program recovers the true visits from a made-up log of 148,000 lines, and prints the
+- That the built program recovers the true visits from a made-up log of 160,000 lines, and prints the
   same when it's shuffled.
 
 These are checked as the input is read: that a cookie or an account isn't empty or damaged, that a

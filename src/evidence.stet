@@ -2,6 +2,7 @@
 // Nothing here depends on the order of events, or calls the code that it judges.
 import ./events { Id, Sign, View }
 import ./holders { HeldView, Holder }
+import ./late { counted }
 import ./pauses { Pause, in_one_sitting }
 
 part proofs/evidence
@@ -266,19 +267,21 @@ pub proof fn shared_cookie_joins_stay_in_sitting(
 }
 
 // An account that has signed out, and not back in, is given no view on that cookie more than 5
-// seconds later, unless it's seen there again later in the view's sitting.
+// seconds later, unless it's seen there again later in the view's sitting. That holds even if the
+// sign-out was late, and so was ignored.
 pub proof fn sign_out_ends_hold(
   held: HeldView,
   sign_out: Sign,
   views: [View],
-  signs: [Sign],
+  all_signs: [Sign],
   pause: Pause,
 ) {
   spec view = held.view
+  spec signs = counted(all_signs)
   spec trail = trail_of(view.cookie, views, signs, pause)
 
   require is_justified(held, views, signs, pause)
-  require signs.has(sign_out), not sign_out.is_in, sign_out.cookie == view.cookie
+  require all_signs.has(sign_out), not sign_out.is_in, sign_out.cookie == view.cookie
   require sign_out.time <= view.time
   require every own in signs {
     if own.cookie == view.cookie and own.account == sign_out.account {
@@ -292,7 +295,22 @@ pub proof fn sign_out_ends_hold(
 
   claim held.visitor() != :account(sign_out.account)
 
-  prove trail.signs.has(sign_out)
+  if late.is_late(sign_out, all_signs) {
+    prove any other in trail.signs {
+      other.is_in
+        and other.account != sign_out.account
+        and other.time < sign_out.time
+        and every own in trail.signs {
+          if own.is_in and own.account == sign_out.account and own.time <= view.time {
+            own.time < other.time
+          }
+        }
+    }
+
+    prove trail.is_shared()
+  } else {
+    prove trail.signs.has(sign_out)
+  }
 }
 
 // A view is only contested if two accounts are seen on its cookie in its sitting.

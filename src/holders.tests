@@ -1,9 +1,12 @@
+import ./late { remove_late }
 import ./samples { on_cookie }
 
 // Says who held the cookie at each view in a story, and why.
 fn holders(story: Str) -> Text {
   log = on_cookie("c", story)
-  attribute(log.views.sorted(), log.signs.sorted(), 30m)
+  var signs = log.signs.sorted()
+  remove_late(edit signs)
+  attribute(log.views.sorted(), signs, 30m)
     .map(held => match held.holder {
       :known(reason, evidence) => "{evidence.account} {reason.name}"
       :unknown(doubt) => "{doubt.name}"
@@ -88,9 +91,18 @@ test "a second account's sign-out contests a view, however the two names sort" {
 }
 
 test "a sign-in outlasts someone else's sign-out" {
+  expect holders("0+cy 1+bob 2-ann 3/") == "bob signed_in"
+  expect holders("0+cy 1+bob 2-ann 3/ 4+ann") == "bob signed_in"
+  expect holders("0+cy 1+bob 2-ann 3/ 4-ann") == "contested"
+}
+
+test "a late sign-out contests nothing, is no evidence and keeps no sitting going" {
   expect holders("0+ann 1+bob 2-ann 3/") == "bob signed_in"
   expect holders("0+ann 1+bob 2-ann 3/ 4+ann") == "bob signed_in"
-  expect holders("0+ann 1+bob 2-ann 3/ 4-ann") == "contested"
+  expect holders("0+ann 1+bob 2-ann 3/ 4-ann") == "bob signed_in"
+  expect holders("0+ann 1+bob 2/ 3-ann 3-bob 3:01/") == "bob signed_in, bob after_sign_out"
+  expect holders("0+ann 1+bob 60/ 61-ann 61:01/") == "shared_cookie, shared_cookie"
+  expect holders("0+ann 1+bob 20-ann 40/") == "shared_cookie"
 }
 
 test "someone else's sign-out changes nothing about how a sign-in ends" {

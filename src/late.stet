@@ -1,6 +1,8 @@
 // Late sign-outs. A server may log one when a sign-in expires, long after someone else has taken
 // over the computer, so it says nothing about who was there.
-import ./events { Sign }
+import ./events { Id, Sign }
+
+part proofs/late
 
 spec fn is_earlier_sign_in(earlier: Sign, sign: Sign) -> Bool {
   earlier.is_in and earlier.cookie == sign.cookie and earlier.time < sign.time
@@ -9,6 +11,7 @@ spec fn is_earlier_sign_in(earlier: Sign, sign: Sign) -> Bool {
 // The sign is a sign-out. Before its instant, its account has signed in on its cookie, and another
 // account has signed in after the last of those sign-ins.
 pub spec fn is_late(sign: Sign, signs: [Sign]) -> Bool {
+  opaque
   not sign.is_in
     and (any own in signs {
       is_earlier_sign_in(own, sign) and own.account == sign.account
@@ -18,4 +21,54 @@ pub spec fn is_late(sign: Sign, signs: [Sign]) -> Bool {
         if is_earlier_sign_in(own, sign) and own.account == sign.account { own.time < other.time }
       }
     }
+}
+
+// The signs that count, which are all but the late sign-outs.
+pub spec fn counted(signs: [Sign]) -> [Sign] {
+  claim every sign in signs {
+    if sign.is_in { result.has(sign) }
+  }
+
+  signs.filter(sign => not is_late(sign, signs))
+}
+
+fn find_late(signs: [Sign]) -> Set<Sign> {
+  proved require signs.is_sorted()
+
+  claim every sign in signs { result.has(sign) == is_late(sign, signs) }
+
+  var found = Set<Sign>()
+  var by_account = Map<Id, Size>()  // Where each account last signed in on this cookie.
+  var latest: Size = 0              // Where anyone did.
+  for at, sign in signs {
+    invariant every each in found { is_late(each, signs) }
+    invariant every done in 0..at {
+      if is_late(signs[done], signs) { found.has(signs[done]) }
+    }
+
+    invariant are_last_sign_ins(by_account, latest, signs, at)
+
+    proof lateness_is_found(by_account, latest, signs, at)
+    if at > 0 and signs[at - 1].cookie != sign.cookie { by_account.clear() }
+
+    // Sign-outs sort before sign-ins, so none that's been seen is at this sign-out's instant.
+    if sign.is_in {
+      by_account[sign.account] = at
+      latest = at
+    } else if by_account.get(sign.account) is some(own) and signs[own].time < signs[latest].time {
+      found.add(sign)
+    }
+  }
+
+  found
+}
+
+pub fn remove_late(edit signs: List<Sign>) {
+  proved require signs.is_sorted()
+
+  claim identical(signs, counted(old signs))
+  claim signs.is_sorted()
+
+  found = find_late(signs)
+  signs.retain(sign => not found.has(sign))
 }

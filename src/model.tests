@@ -25,6 +25,15 @@ fn in_one_sitting(a: Moment, b: Moment, times: [Moment], pause: Duration) -> Boo
   })
 }
 
+pub fn is_late(sign: Sign, signs: [Sign]) -> Bool {
+  if sign.is_in { return false }
+  earlier =
+    signs.filter(other => other.is_in and other.cookie == sign.cookie and other.time < sign.time)
+  own = earlier.filter(other => other.account == sign.account).map(other => other.time).max()
+    else return false
+  earlier.any(other => other.account != sign.account and other.time > own)
+}
+
 fn joined(view: View, reason: Str, sign: Sign) -> Placed {
   Placed { view, account: sign.account, reason, evidence_time: sign.time }
 }
@@ -85,11 +94,12 @@ fn is_same_person(earlier: Placed, later: Placed, signs: [Sign]) -> Bool {
 
 pub fn expected_outcome(log: Events, pause: Duration, run: Int) -> Outcome {
   human = log.views.filter(view => not is_robot(view, log.views, run))
+  signs = log.signs.filter(sign => not is_late(sign, log.signs))
   var sessions = List<List<Placed>>()
   for view in human.sorted_by(view => (view.time, view.cookie, view.page)) {
-    placed = place(view, human, log.signs, pause)
+    placed = place(view, human, signs, pause)
     open = sessions.find_where(session => session.any(other => {
-      is_same_person(other, placed, log.signs) and view.time - other.view.time < pause
+      is_same_person(other, placed, signs) and view.time - other.view.time < pause
     }))
 
     if open is some(at) { sessions[at].push(placed) } else { sessions.push([placed]) }

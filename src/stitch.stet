@@ -2,7 +2,7 @@
 import ./events { Events, Sign, View }
 import ./evidence { have_same_items, is_justified }
 import ./holders { is_same_person }
-import ./late { is_late }
+import ./late { counted, is_late }
 import ./pauses { Pause }
 import ./robots { Robot, RunLength, has_rhythm }
 import ./sessions { Session }
@@ -87,6 +87,8 @@ fn stitch_sorted(views: [View], signs: [Sign], rules: Rules) -> Report {
 }
 
 pub fn stitch(take log: Events, rules: Rules) -> Report {
+  spec signs = counted(old log.signs)
+
   // Every log gets a report, if it fits in memory.
   claim never panics
   claim terminates
@@ -103,32 +105,34 @@ pub fn stitch(take log: Events, rules: Rules) -> Report {
   claim every session in result.sessions { sessions.is_unbroken(session.views, rules.pause) }
 
   // A session is one person's, and their activity is cut nowhere else.
-  claim counts_each_visit_once(result.sessions, old log.signs, rules.pause)
+  claim counts_each_visit_once(result.sessions, signs, rules.pause)
 
   // Sessions are in the order that they began.
   claim sessions.are_listed_by_start(result.sessions)
 
   // Each view has the holder that the README's table gives it, and for the reason that's reported.
-  claim gives_true_reasons(result.sessions, old log.views, old log.signs, rules)
+  claim gives_true_reasons(result.sessions, old log.views, signs, rules)
 
   // Nobody is given views from someone else's turn at a computer.
   claim every session in result.sessions {
-    every held in session.views { holders.is_fair(held, old log.signs, rules.pause) }
+    every held in session.views { holders.is_fair(held, signs, rules.pause) }
   }
 
   // A log has only one sorted order, so the order of its lines is forgotten here.
   log.views.sort()
   log.signs.sort()
+  proof late.order_is_ignored(log.signs, old log.signs)
+  late.remove_late(edit log.signs)
   proof robots.rhythm_ignores_order(log.views, old log.views, rules.robot_run)
   report = stitch_sorted(log.views, log.signs, rules)
 
   spec human = human_views(log.views, rules)
   spec old_human = human_views(old log.views, rules)
-  prove have_same_items(human, old_human) and have_same_items(log.signs, old log.signs)
+  prove have_same_items(human, old_human) and have_same_items(log.signs, signs)
   prove every session in report.sessions {
-    every held in session.views { is_justified(held, old_human, old log.signs, rules.pause) }
+    every held in session.views { is_justified(held, old_human, signs, rules.pause) }
   } by {
-    evidence.only_members_matter(held, human, log.signs, old_human, old log.signs, rules.pause)
+    evidence.only_members_matter(held, human, log.signs, old_human, signs, rules.pause)
   }
 
   report
@@ -151,4 +155,11 @@ pub proof fn late_sign_out_is_ignored(a: Events, b: Events, added: Sign, rules: 
   require is_permutation(a.views, b.views), is_permutation(a.signs + [added], b.signs)
 
   claim if stitch(a, rules) returns first and stitch(b, rules) returns second { first == second }
+
+  // The report is made from the sorted views and the sorted signs that count.
+  late.adding_one_is_ignored(a.signs, added)
+  late.order_is_ignored(a.signs + [added], b.signs)
+  late.sorting_keeps_them_equal(a.signs, b.signs)
+  prove identical(a.views.sorted(), b.views.sorted())
+  prove identical(counted(a.signs.sorted()), counted(b.signs.sorted()))
 }
