@@ -60,6 +60,32 @@ test "an invalid line on standard input is named too" with scenarios {
   })
 }
 
+test "a stand-in for a cookie or an account stops the run" with scenarios {
+  (lines, place) = each(
+    (
+      [
+        `{"type":"view","time":"2027-01-04T09:00:00Z","cookie":"-1","page":"/"}`,
+        `{"type":"view","time":"2027-01-04T09:00:05Z","cookie":"-","page":"/jobs"}`,
+        `{"type":"sign_in","time":"2027-01-04T09:01:00Z","cookie":"-","account":"ann"}`,
+      ],
+      `line 2: "cookie"`,
+    ),
+    (
+      [
+        `{"type":"view","time":"2027-01-04T09:00:00Z","cookie":"pc","page":"/"}`,
+        `{"type":"sign_in","time":"2027-01-04T09:00:30Z","cookie":"pc","account":"ann lee"}`,
+        `{"type":"sign_in","time":"2027-01-04T09:01:00Z","cookie":"pc","account":" \t"}`,
+      ],
+      `line 3: "account"`,
+    ),
+  )
+  message = "visits: standard input, {place}: can't be \"-\", or only spaces and tabs\n"
+  with_tool(() => {
+    expect run_command("", input: lines.join("\n"))
+      == CommandResult { exit_code: 1, stderr: message }
+  })
+}
+
 test "a missing file stops the run" with scenarios {
   with_tool(() => {
     expect run_command("laptop x")
