@@ -48,6 +48,48 @@ test "a line that's wrong is refused, with the field at fault" {
     and found == path
 }
 
+// Every text of up to three of these characters.
+fn short_texts() -> List<Text> {
+  pieces = ["", "-", " ", "\t", "1", "\n", "\u{a0}"]
+  Set.of(pieces.flat_map(a => pieces.flat_map(b => pieces.map(c => "{a}{b}{c}")))).keys()
+}
+
+fn line_with(kind: Str, field: Str, value: Str) -> Text {
+  var line = json.object().put("type", "{kind}").put("time", one_minute)
+  for name in ["cookie", "account", "page"] {
+    line = line.put(name, if name == field { "{value}" } else { "x" })
+  }
+
+  line.finish()
+}
+
+test "a cookie or an account is refused if it names nobody, and is otherwise kept as it is" {
+  (kind, field) = each(
+    ("view", "cookie"),
+    ("sign_in", "cookie"),
+    ("sign_in", "account"),
+    ("sign_out", "cookie"),
+    ("sign_out", "account"),
+  )
+  for id in short_texts() {
+    line = line_with(kind, field, id)
+    if id == "-" or id.replace(" ", "").replace("\t", "") == "" {
+      expect parsed(line) fails json.Error { path, .. } and path == field
+    } else {
+      log = parsed(line)
+      ids = log.views.map(view => view.cookie)
+        + log.signs.map(sign => if field == "cookie" { sign.cookie } else { sign.account })
+      expect ids == [id]
+    }
+  }
+}
+
+test "a page may be anything" {
+  for page in short_texts() {
+    expect parsed(line_with("view", "page", page)).views[0].page == page
+  }
+}
+
 test "a damaged line adds one event, or fails and adds none" (position: u8, byte: u8) {
   var line = copy `{"type":"view","time":"2027-01-04T09:00:00Z","cookie":"c1","page":"/"}`.bytes
   line[Int(position) % line.size] = byte
