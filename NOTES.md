@@ -18,9 +18,8 @@ SPEC.md is a short brief. These are the choices that its owner is likeliest to w
 - **Should a rhythm allow for bursts, and for times in whole seconds?** It doesn't. A monitor that
   fetches two pages 0.2s apart each minute is taken for a person. In a log of whole seconds, so is
   one that polls every 2.5s, and a person who views a page in each of ten seconds in a row is a robot.
-- **Should repeats and placeholders be refused?** They aren't. A file that's named twice, or two that
-  overlap, count those views twice. A stand-in such as "-" or " " is an ordinary cookie or account,
-  so everyone who has it is taken for one visitor.
+- **Should repeats be refused?** They aren't. A file that's named twice, or two that overlap, count
+  those views twice.
 
 ## Rules that must always hold
 1. Every page view lands in exactly one session or in the robot list.
@@ -46,6 +45,7 @@ SPEC.md is a short brief. These are the choices that its owner is likeliest to w
   going, or make one.
 - Cookies, accounts and pages are strings, compared exactly. A cookie or an account can't be empty or
   hold U+FFFD, the mark of damaged text. Blank lines are skipped.
+- A view has no account, so an `account` field on its line is ignored, even if it's a stand-in.
 - Times are kept to the microsecond, must be in the years 0 to 9999, and are printed in UTC. A leap
   second is read as the second after it.
 - A rhythm is looked for on each cookie, signed in or not, so a robot that keeps no cookie is missed.

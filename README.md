@@ -59,6 +59,10 @@ Sign-outs are optional, but help to tell people apart. Other fields are ignored.
     {"type":"sign_in","time":"2027-01-04T09:03:00Z","cookie":"laptop","account":"ann"}
     {"type":"sign_out","time":"2027-01-04T09:05:00Z","cookie":"laptop","account":"ann"}
 
+A line is invalid if its cookie or account is empty, exactly `-`, or only spaces and tabs, since
+everyone who had it would be taken for one visitor. Other stand-ins, such as `null`, aren't
+recognized, so take those lines out first. Nothing is trimmed, and a page may be anything.
+
 ## How it decides
 
 **Robots.** A view is set aside if it's among ten in a row on one cookie whose gaps differ by no more
@@ -140,7 +144,7 @@ These are only tested:
 - That the built program recovers the true visits from a made-up log of 160,000 lines, and prints the
   same when it's shuffled.
 
-These are checked as the input is read: that a cookie or an account isn't empty or damaged, that a
-time is in the years 0 to 9999, and that the options are in range.
+These are checked as the input is read: that a cookie or an account isn't empty, damaged or one of
+the stand-ins above, that a time is in the years 0 to 9999, and that the options are in range.
 
 A log can't show who is at the keyboard. NOTES.md lists the cases where the rules have to guess.

@@ -2,10 +2,14 @@
 import json { Json }
 import time { max_millis, min_millis }
 
-// A cookie or an account. An empty one would make strangers into one person, and so could U+FFFD,
-// which stands for any character that was damaged.
+// What a server writes for a cookie or an account that's missing.
+fn is_stand_in(text: Str) -> Bool { text == "-" or text.bytes.all(byte => byte is ' ' | '\t') }
+
+// A cookie or an account. An empty one or a stand-in would make strangers into one person, and so
+// could U+FFFD, which stands for any character that was damaged.
 pub type Id = Text
-  where not it.is_empty() and not it.contains("\u{fffd}"), "can't be empty or damaged"
+  where not it.is_empty() and not it.contains("\u{fffd}"), "can't be empty or damaged",
+    not is_stand_in(it), "can't be \"-\", or only spaces and tabs"
 
 // An offset can push a time out of the years that a report can print.
 pub type Time = Moment where min_millis <= it.ms() <= max_millis, "must be in the years 0 to 9999"
