@@ -86,6 +86,14 @@ test "a stand-in for a cookie or an account stops the run" with scenarios {
   })
 }
 
+test "a numeric time is refused, with the form that's needed" with scenarios {
+  line = `{"type":"view","time":1799053200,"cookie":"pc","page":"/"}`
+  message = "visits: standard input, line 1: \"time\": must be a string in RFC 3339 form, such as 2026-01-02T03:04:05Z\n"
+  with_tool(() => {
+    expect run_command("", input: line) == CommandResult { exit_code: 1, stderr: message }
+  })
+}
+
 test "a missing file stops the run" with scenarios {
   with_tool(() => {
     expect run_command("laptop x")
