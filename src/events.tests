@@ -48,6 +48,26 @@ test "a line that's wrong is refused, with the field at fault" {
     and found == path
 }
 
+test "a value of the wrong type is explained in a user's terms, and a numeric time by RFC 3339" {
+  kind = each("view", "sign_in", "sign_out")
+  field = each("type", "time", "cookie", if kind == "view" { "page" } else { "account" })
+  numbers = ["0", "1799053200", "1799053200000", "-1", "1.5", "2E9", "1e999"]
+  others = ["null", "true", "[1]", `{"time":1}`]
+
+  // The wrong value comes first or last on its line, which may begin with a byte-order mark.
+  good = line_with(kind, "", "").replace("\"{field}\"", `"ignored"`)
+  rest = good[1..good.size - 1]
+  for value in numbers[..] + others {
+    wrong = "\"{field}\" : {value}"
+    for line in ["\{{wrong},{rest}}", " \{{rest},{wrong}}", "\u{feff}\{{wrong},{rest}}"] {
+      expect parsed(line) fails json.Error { path, reason, .. }
+        and path == field
+        and not "{reason}".contains("time.")
+        and "{reason}".contains("RFC 3339") == (field == "time" and numbers.has(value))
+    }
+  }
+}
+
 // Every text of up to three of these characters.
 fn short_texts() -> List<Text> {
   pieces = ["", "-", " ", "\t", "1", "\n", "\u{a0}"]
