@@ -52,8 +52,8 @@ took about 5 seconds and 1.4 GB.
 
 ## Input
 
-Each line is a JSON object, and the lines can be in any order. Times are RFC 3339, with any offset.
-Sign-outs are optional, but help to tell people apart. Other fields are ignored.
+Each line is a JSON object, and the lines can be in any order. Times are strings in RFC 3339 form,
+with any offset. Sign-outs are optional, but help to tell people apart. Other fields are ignored.
 
     {"type":"view","time":"2027-01-04T09:00:00Z","cookie":"laptop","page":"/"}
     {"type":"sign_in","time":"2027-01-04T09:03:00Z","cookie":"laptop","account":"ann"}

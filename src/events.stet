@@ -36,10 +36,24 @@ fn SignLine.sign(take self, is_in: Bool) -> Sign {
   Sign { cookie: @cookie, time: @time, is_in, account: @account }
 }
 
+fn decode_line(line: [u8]) -> Line {
+  json.decode<Line>(line) catch e {
+    // For a numeric time, the library tells the programmer to use another type.
+    if "{e.reason}".contains("time.UnixSeconds") {
+      fail json.Error {
+        ..e,
+        reason: "must be a string in RFC 3339 form, such as 2026-01-02T03:04:05Z",
+      }
+    }
+
+    fail e
+  }
+}
+
 // Adds the event on a line, unless the line is blank.
 pub fn Events.add_line(edit self, line: [u8]) {
   if line.trim().is_empty() { return }
-  match json.decode<Line>(line) {
+  match decode_line(line) {
     :view(view) => @views.push(view)
     :sign_in(fields) => @signs.push(fields.sign(is_in: true))
     :sign_out(fields) => @signs.push(fields.sign(is_in: false))

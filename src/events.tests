@@ -68,6 +68,13 @@ test "a value of the wrong type is explained in a user's terms, and a numeric ti
   }
 }
 
+test "a numeric time is explained even if its name has an escape" {
+  expect parsed(`{"type":"view","t\u0069me":12,"cookie":"c","page":"/"}`) fails json.Error {
+    reason,
+    ..,
+  } and "{reason}".contains("RFC 3339")
+}
+
 // Every text of up to three of these characters.
 fn short_texts() -> List<Text> {
   pieces = ["", "-", " ", "\t", "1", "\n", "\u{a0}"]
