@@ -1,25 +1,7 @@
 # Notes
 
 ## Open questions
-SPEC.md is a short brief. These are the choices that its owner is likeliest to want changed.
-- **Who made the views between Ann's sign-in and Bob's, if there's no sign-out or long pause?** They
-  go to Ann, who was signed in. If Bob looked at a few pages first, the log can't show it.
-- **And if there's a long pause before Bob's sitting?** That sitting's views go to Bob, though Ann
-  never signed out. If she was the one browsing just before he signed in, the log can't show it.
-- **Does a sign-out show who was browsing just before it?** It's taken to. So if Bob browses after a
-  long pause, and the site logs Ann's sign-out as he signs in, those views go to Ann.
-- **Does a sign-in last through a long pause on a shared cookie?** No. Once a second account has used
-  a cookie, at any time in the log, Ann's sittings there are anonymous unless she signs in or out.
-  They could go to whoever last signed in, at the risk of merging two people.
-- **How far does a sign-in reach on a cookie that only one account uses?** To all earlier and later
-  browsing, up to a sign-out. A guest who never signs in is taken for that account.
-- **What is a long pause, and a robot's rhythm?** 30 minutes, and ten evenly spaced views in a row.
-  Options change both.
-- **Should a rhythm allow for bursts, and for times in whole seconds?** It doesn't. A monitor that
-  fetches two pages 0.2s apart each minute is taken for a person. In a log of whole seconds, so is
-  one that polls every 2.5s, and a person who views a page in each of ten seconds in a row is a robot.
-- **Should repeats be refused?** They aren't. A file that's named twice, or two that overlap, count
-  those views twice.
+None. README.md gives the cases that a log can't settle, under Limits.
 
 ## Rules that must always hold
 1. Every page view lands in exactly one session or in the robot list.
@@ -36,8 +18,8 @@ SPEC.md is a short brief. These are the choices that its owner is likeliest to w
 
 ## Other rules
 - If an account signs out twice, the second has a landing page of its own, unless it's late.
-- A sign-out at the very instant of the next person's sign-in isn't late, and nor is one whose
-  sign-in tied with the last other.
+- A sign-out at the very instant of the next person's sign-in isn't late. If two accounts sign
+  in at one instant, neither's sign-in makes the other's sign-out late.
 - At one instant on a cookie, sign-outs come first, then sign-ins, then views.
 - Views at one instant are ordered by cookie and then by page, which settles entry and exit pages.
 - A repeated view line is another view. A repeated sign-in or sign-out line changes nothing.
@@ -48,8 +30,8 @@ SPEC.md is a short brief. These are the choices that its owner is likeliest to w
 - A view has no account, so an `account` field on its line is ignored, even if it's a stand-in.
 - Times are kept to the microsecond, must be in the years 0 to 9999, and are printed in UTC. A leap
   second is read as the second after it.
-- A rhythm is looked for on each cookie, signed in or not, so a robot that keeps no cookie is missed.
-  Regular runs with no other view between them are listed as one robot, even if they're months apart.
+- A rhythm is looked for on each cookie, signed in or not. Regular runs with no other view between
+  them are listed as one robot, even if they're months apart.
 - Sessions are listed by their start, and then robots by cookie and time.
 - The text report shows a control character as U+FFFD. The JSON report keeps it.
 - If the output can't be written, the exit code is 3, or 141 for a closed pipe.

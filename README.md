@@ -95,6 +95,26 @@ the time of the sign-in or sign-out that it rests on.
 apart. Anonymous views are cut in the same way for each cookie, and also at any sign-in or sign-out
 on it. A session's duration runs from its first view to its last.
 
+## Limits
+
+A log can't settle these, so the rules have to guess.
+
+- **Whose browsing it was before a change of accounts.** If Ann is still signed in, the pages that Bob
+  views before he signs in go to her. After a long pause they go to Bob, even if Ann was the one
+  browsing. But if the site logs Ann's sign-out just before Bob's sign-in, or at the same instant, it
+  isn't late, and they go to Ann.
+- **Guests on a one-account cookie.** A guest who never signs in is taken for the cookie's only
+  account, however long before or after its sign-in, up to a sign-out.
+- **Anonymous sittings on a shared cookie.** Once a second account has used a cookie, at any time in
+  the log, Ann's sittings there are anonymous unless she signs in or out in them. That can add visits.
+- **Robots that are missed.** A rhythm doesn't allow for bursts or for rounded times. A monitor that
+  fetches two pages 0.2s apart each minute is taken for a person. So is one that polls every 2.5s, in
+  a log of whole seconds, and one that keeps no cookie.
+- **People who are taken for robots.** In a log of whole seconds, someone who views a page in each of
+  ten seconds in a row has those views set aside.
+- **Overlapping files.** A file that's named twice, or two that overlap, count those views twice,
+  with no warning.
+
 ## What's proved, and what's tested
 
 The proofs cover one step, `stitch` in src/stitch.stet: from the events that were read to the sessions
@@ -147,4 +167,4 @@ These are only tested:
 These are checked as the input is read: that a cookie or an account isn't empty, damaged or one of
 the stand-ins above, that a time is in the years 0 to 9999, and that the options are in range.
 
-A log can't show who is at the keyboard. NOTES.md lists the cases where the rules have to guess.
+The proofs show that the rules are followed, and not that they name the person at the keyboard.
