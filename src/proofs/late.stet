@@ -46,7 +46,6 @@ proof fn lateness_is_found(by_account: Map<Id, Size>, latest: Int, signs: [Sign]
     if at > 0
         and signs[at - 1].cookie == sign.cookie
         and by_account.get(sign.account) is some(own) {
-      prove is_earlier_sign_in(signs[own], sign) and is_earlier_sign_in(signs[latest], sign)
       prove every other in signs {
         if is_earlier_sign_in(other, sign) {
           other.time <= signs[latest].time
@@ -58,7 +57,7 @@ proof fn lateness_is_found(by_account: Map<Id, Size>, latest: Int, signs: [Sign]
 }
 
 // Repeating or reordering signs, or adding sign-outs, makes no difference to what's late.
-pub proof fn only_sign_ins_matter(a: [Sign], b: [Sign]) {
+proof fn only_sign_ins_matter(a: [Sign], b: [Sign]) {
   require every sign in a { not sign.is_in or b.has(sign) }
   require every sign in b { not sign.is_in or a.has(sign) }
 
@@ -71,8 +70,6 @@ pub proof fn order_is_ignored(a: [Sign], b: [Sign]) {
   claim is_permutation(counted(a), counted(b))
 
   only_sign_ins_matter(a, b)
-  permutation_filter(a, b, sign => not is_late(sign, a))
-  filter_same(b, sign => not is_late(sign, a), sign => not is_late(sign, b))
 }
 
 pub proof fn adding_one_is_ignored(signs: [Sign], added: Sign) {
@@ -81,9 +78,7 @@ pub proof fn adding_one_is_ignored(signs: [Sign], added: Sign) {
   claim identical(counted(signs + [added]), counted(signs))
 
   more = signs + [added]
-  only_sign_ins_matter(signs, more)
   filter_same(more, sign => not is_late(sign, signs), sign => not is_late(sign, more))
-  filter_join(signs, [added], sign => not is_late(sign, signs))
 }
 
 proof fn counted_stay_sorted(signs: [Sign]) {
