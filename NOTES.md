@@ -6,7 +6,7 @@ None. README.md gives the cases that a log can't settle, under Limits.
 ## Rules that must always hold
 1. Every page view lands in exactly one session or in the robot list.
 2. Two different accounts never share a session, even on one cookie.
-3. Shuffling the input lines doesn't change the sessions.
+3. Shuffling the input lines doesn't change the sessions, or a table.
 4. A view is only joined to an account that used its cookie, and never across someone else's
    sign-in. The report gives the reason. While someone who signed in during the sitting is still
    signed in, no other account gets the cookie's views.
@@ -15,6 +15,10 @@ None. README.md gives the cases that a log can't settle, under Limits.
 7. An account that has signed out, and not back in, gets no view on that cookie more than 5 seconds
    later, unless it's seen there again later in that view's sitting.
 8. Adding a late sign-out to a log never changes the report.
+9. In every row of a table, `visits` = `by_cookie` − `less_robots` − `less_joined` + `plus_split`,
+   with each counted by its own definition.
+10. Each session is in the `visits` of exactly one day or page, and each page view is counted in
+    exactly one. So the total agrees with the ordinary report, whatever the grouping or zone.
 
 ## Other rules
 - If an account signs out twice, the second has a landing page of its own, unless it's late.
@@ -33,5 +37,11 @@ None. README.md gives the cases that a log can't settle, under Limits.
 - A rhythm is looked for on each cookie, signed in or not. Regular runs with no other view between
   them are listed as one robot, even if they're months apart.
 - Sessions are listed by their start, and then robots by cookie and time.
-- The text report shows a control character as U+FFFD. The JSON report keeps it.
+- Text, in a report or a table, shows a control character as U+FFFD, and so too a line separator or a
+  mark that changes the direction of text. JSON keeps them.
+- Pages that tie in a table go by their own bytes, and not by how they're shown. A page that's named
+  `total` has an ordinary row, so the total is always the last line.
+- A zone's name is case-sensitive, and is checked before any input is read.
+- If several views have dates outside the years 0 to 9999 in the zone, the earliest is named. Robots'
+  views count for this, and sign-ins and sign-outs don't.
 - If the output can't be written, the exit code is 3, or 141 for a closed pipe.
