@@ -1,0 +1,47 @@
+// Marks each page view in a report with what begins or ends there, which is what a table counts.
+import ./events { View }
+import ./pauses { Pause, is_long_pause }
+import ./robots { Robot }
+import ./sessions { Session }
+import ./stitch { Report }
+
+// A *cookie visit* is one cookie's views, robots' included, cut at long pauses and nowhere else.
+pub data MarkedView {
+  view: read View,
+  is_robot: Bool,
+  entry_of: read Session? = none,
+  is_exit: Bool = false,
+  begins_cookie_visit: Bool = false,
+}
+
+// A session's entry goes before its repeats, so that just one copy of a view begins anything.
+fn MarkedView.cookie_order(self) -> (read View, Bool) { (@view, @entry_of is none) }
+
+fn mark_session(session: Session) -> List<MarkedView> {
+  List.filled_by(session.views.size, at => MarkedView {
+    view: session.views[at].view,
+    is_robot: false,
+    entry_of: if at == 0 { session } else { none },
+    is_exit: at == session.views.size - 1,
+  })
+}
+
+fn mark_robot(robot: Robot) -> List<MarkedView> {
+  robot.views.map(view => MarkedView { view, is_robot: true })
+}
+
+fn is_new_cookie_visit(previous: View, view: View, pause: Pause) -> Bool {
+  previous.cookie != view.cookie or is_long_pause(previous.time, view.time, pause)
+}
+
+// Returns every view in the report, by cookie, time and page.
+pub fn mark(report: Report, pause: Pause) -> List<MarkedView> {
+  var views = report.sessions.flat_map(mark_session) + report.robots.flat_map(mark_robot)
+  views.sort_by(marked => marked.cookie_order())
+  for at in 0..views.size {
+    views[at].begins_cookie_visit =
+      at == 0 or is_new_cookie_visit(views[at - 1].view, views[at].view, pause)
+  }
+
+  views
+}
