@@ -7,8 +7,10 @@ import ./events { Events }
 import ./json_report
 import ./pauses { Pause }
 import ./robots { RunLength }
-import ./stitch { Rules, stitch }
+import ./stitch { Report, Rules, stitch }
+import ./tables { Grouping }
 import ./text_report
+import ./text_table
 
 // Stitches page views into visitor sessions. Reads JSON Lines from each FILE, or standard input.
 data Options {
@@ -16,9 +18,19 @@ data Options {
   pause: Pause = 30m,         // a gap this long ends a session
   robot_run: RunLength = 10,  // this many evenly spaced views in a row are a robot's
   json: Bool,                 // print JSON Lines, with every view
+  by: By?,                    // print a table of totals, with a row for each page
 }
 
-Options is cli.Cli { files as "FILE" }
+type By = page
+
+Options is cli.Cli { files as "FILE", by as "--by" }
+
+// Returns none for the ordinary report.
+fn Options.grouping(self) -> Grouping? {
+  match try @by {
+    :page => :page
+  }
+}
 
 type Failure = invalid_line(Text) | read_failed(Text)
 
@@ -61,6 +73,23 @@ fn print_help(lines: [LogLine]) -> u8 {
   0
 }
 
+fn print_report(report: Report, options: Options) -> u8 {
+  io.with_stdout(add => {
+    if options.json { json_report.write(report, add) } else { text_report.write(report, add) }
+  }) catch e {
+    return report_lost_output(e)
+  }
+
+  0
+}
+
+fn print_table(report: Report, grouping: Grouping, options: Options) -> u8 {
+  totals = tables.tabulate(report, options.pause, grouping)
+  io.with_stdout(add => text_table.write(totals, add)) catch e { return report_lost_output(e) }
+
+  0
+}
+
 fn main() -> u8 {
   options = cli.read<Options>("visits", prints_help: false) catch e {
     return if e.reason is :help { print_help(e.help) } else { cli.report(e) }
@@ -74,11 +103,8 @@ fn main() -> u8 {
   }
 
   report = stitch(log, Rules { pause: options.pause, robot_run: options.robot_run })
-  io.with_stdout(add => {
-    if options.json { json_report.write(report, add) } else { text_report.write(report, add) }
-  }) catch e {
-    return report_lost_output(e)
+  match options.grouping() {
+    some(grouping) => print_table(report, grouping, options)
+    none => print_report(report, options)
   }
-
-  0
 }

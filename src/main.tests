@@ -4,9 +4,9 @@ import random
 import time { Timestamp }
 import server/scenarios { CommandResult, run_command }
 import ./holders { Doubt, JoinReason }
-import ./events { View }
+import ./events { Events, View }
 import ./model { Placed, expected_outcome }
-import ./samples { json_lines, on_cookie, random_log }
+import ./samples { combined, json_lines, on_cookie, random_log }
 
 const laptop = """
   \{"type":"view","time":"2027-01-04T09:00:00Z","cookie":"laptop","page":"/"}
@@ -471,6 +471,73 @@ test "the command prints what the model gives, for shuffled lines" with scenario
 
     expect robot_count > 10
   })
+}
+
+// The lines for stories whose minute 0 is `start`.
+fn lines_from(start: Str, logs: [Events]) -> Text {
+  shift = (time.parse(start) else panic("a time")) - Moment.epoch()
+  var log = combined(logs)
+  for edit view in log.views { view.time += shift }
+  for edit sign in log.signs { sign.time += shift }
+  json_lines(log)
+}
+
+fn view_line(time: Str, cookie: Str, page: Str = "/") -> Text {
+  "\{\"type\":\"view\",\"time\":\"{time}\",\"cookie\":\"{cookie}\",\"page\":{json.quote(page)}}\n"
+}
+
+const columns = "visits accounts anonymous bounces mean_seconds exits views robot_views by_cookie less_robots less_joined plus_split"
+
+// Each row is given with a space for each tab.
+fn printed_table(heading: Str, rows: [Str]) -> CommandResult {
+  CommandResult { stdout: "{heading} {columns}\n{rows.join("\n")}\n".replace(" ", "\t") }
+}
+
+// Ann uses two devices, Bob takes over one of them, and there's a robot and a stranger.
+fn busy_day() -> Text {
+  lines_from("2027-01-04T09:00:00Z", [
+    on_cookie("laptop", "0/ 2/shoes 3+ann 4/cart 20+bob 21/orders 22:01/shoes"),
+    on_cookie("phone", "15/mail 15:20+ann 18:30/paid"),
+    on_cookie("monitor", List.filled_by(10, at => "{60 + 5 * at}/health").join(" ")),
+    on_cookie("tablet", "180/"),
+  ])
+}
+
+test "--by page has a row for each page, by most visits and then by name" with scenarios {
+  expected = printed_table("page", [
+    "/ 2 1 1 1 555 1 2 0 2 0 0 0",
+    "/orders 1 1 0 0 61 0 1 0 0 0 0 1",
+    "/cart 0 0 0 0 - 0 1 0 0 0 0 0",
+    "/health 0 0 0 0 - 0 0 10 1 1 0 0",
+    "/mail 0 0 0 0 - 0 1 0 1 0 1 0",
+    "/paid 0 0 0 0 - 1 1 0 0 0 0 0",
+    "/shoes 0 0 0 0 - 1 2 0 0 0 0 0",
+    "total 3 2 1 1 390 3 8 10 4 1 1 1",
+  ])
+  with_tool(() => expect run_command("--by page", input: busy_day()) == expected)
+}
+
+test "a log with no views gives the header and the total" with scenarios {
+  input = each("", morning("0+ann"))
+  expected = printed_table("page", ["total 0 0 0 0 - 0 0 0 0 0 0 0"])
+  with_tool(() => expect run_command("--by page", input: input) == expected)
+}
+
+test "pages keep their own rows, in the order of their bytes, however they're shown"
+    with scenarios {
+  pages = ["", "/\t2", "/\n1", "/\u{1b}1", "/A", "/a", "/\u{fffd}1", "/\u{1f600}", "total"]
+  shown = ["", "/?2", "/?1", "/?1", "/A", "/a", "/?1", "/\u{1f600}", "total"]
+  input = pages.reversed().map(page => view_line("2027-01-04T09:00:00Z", "c", page)).join("")
+  with_tool(() => {
+    lines = run_command("--by page", input: input).stdout.lines()
+    expect lines.map(line => line.cut('\t').0.replace("\u{fffd}", "?")).join(" ")
+      == "page {shown.join(" ")} total"
+    expect lines.all(line => line.count("\t") == 12)
+  })
+}
+
+test "an invalid line prints no table" with scenarios {
+  with_tool(() => expect run_command("--by page laptop bad") == run_command("laptop bad"))
 }
 
 const sample: [u8] = embed "../sample.jsonl"

@@ -1,0 +1,47 @@
+// A table as text, with a tab between fields.
+import io
+import printf
+import ./counts { Counts }
+import ./tables { Grouping, Label, Table }
+
+// Each column's name, and its value in a row.
+fn cells(counts: Counts) -> List<(Str, Int?)> {
+  [
+    ("visits", counts.visits),
+    ("accounts", counts.accounts),
+    ("anonymous", counts.anonymous),
+    ("bounces", counts.bounces),
+    ("mean_seconds", counts.mean_seconds),
+    ("exits", counts.exits),
+    ("views", counts.views),
+    ("robot_views", counts.robot_views),
+    ("by_cookie", counts.by_cookie),
+    ("less_robots", counts.less_robots),
+    ("less_joined", counts.less_joined),
+    ("plus_split", counts.plus_split),
+  ]
+}
+
+table heading(grouping: Grouping) -> Str { :page => "page" }
+
+fn label_text(label: Label) -> Text {
+  match label {
+    // Visitors choose their own pages, which mustn't add a field or a line, or reach a terminal.
+    :page(page) => printf.replace_control_chars(page)
+  }
+}
+
+fn value_text(value: Int?) -> Text {
+  if value is some(number) { "{number}" } else { "-" }
+}
+
+fn line(label: Str, counts: Counts) -> Text {
+  "{label}\t{cells(counts).map(((_, value)) => value_text(value)).join("\t")}\n"
+}
+
+pub fn write(totals: Table, add: fn([u8]) fails io.Error) {
+  names = cells(totals.total).map(((name, _)) => name)
+  add("{heading(totals.grouping)}\t{names.join("\t")}\n")
+  for row in totals.rows { add(line(label_text(row.label), row.counts)) }
+  add(line("total", totals.total))
+}
