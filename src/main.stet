@@ -3,6 +3,8 @@ import cli
 import io
 import json
 import system
+import tzdata
+import zone { Zone }
 import ./events { Events }
 import ./json_report
 import ./pauses { Pause }
@@ -18,16 +20,26 @@ data Options {
   pause: Pause = 30m,         // a gap this long ends a session
   robot_run: RunLength = 10,  // this many evenly spaced views in a row are a robot's
   json: Bool,                 // print JSON Lines, with every view
-  by: By?,                    // print a table of totals, with a row for each page
+  by: By?,                    // print a table of totals, with a row for each day or page
+  zone: ZoneName?,            // for --by day, use this IANA time zone and not UTC
+} where zone is none or by == :day, "--zone can only be used with --by day"
+
+type By = day | page
+
+type ZoneName = Text
+  where tzdata.load(it) is not none, "must be the name of an IANA time zone, such as Europe/Berlin"
+
+Options is cli.Cli { files as "FILE", by as "--by", zone as "--zone NAME" }
+
+fn Options.clocks(self) -> Zone {
+  name = @zone else return Zone.new_utc()
+  tzdata.load(name) else panic("a ZoneName is known")
 }
-
-type By = page
-
-Options is cli.Cli { files as "FILE", by as "--by" }
 
 // Returns none for the ordinary report.
 fn Options.grouping(self) -> Grouping? {
   match try @by {
+    :day => :day(@clocks())
     :page => :page
   }
 }
@@ -84,7 +96,10 @@ fn print_report(report: Report, options: Options) -> u8 {
 }
 
 fn print_table(report: Report, grouping: Grouping, options: Options) -> u8 {
-  totals = tables.tabulate(report, options.pause, grouping)
+  totals = tables.tabulate(report, options.pause, grouping) catch e {
+    return report_error(1, "{e}")
+  }
+
   io.with_stdout(add => text_table.write(totals, add)) catch e { return report_lost_output(e) }
 
   0

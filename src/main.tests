@@ -519,8 +519,9 @@ test "--by page has a row for each page, by most visits and then by name" with s
 
 test "a log with no views gives the header and the total" with scenarios {
   input = each("", morning("0+ann"))
-  expected = printed_table("page", ["total 0 0 0 0 - 0 0 0 0 0 0 0"])
-  with_tool(() => expect run_command("--by page", input: input) == expected)
+  by = each("day", "page")
+  expected = printed_table(by, ["total 0 0 0 0 - 0 0 0 0 0 0 0"])
+  with_tool(() => expect run_command("--by {by}", input: input) == expected)
 }
 
 test "pages keep their own rows, in the order of their bytes, however they're shown"
@@ -538,6 +539,85 @@ test "pages keep their own rows, in the order of their bytes, however they're sh
 
 test "an invalid line prints no table" with scenarios {
   with_tool(() => expect run_command("--by page laptop bad") == run_command("laptop bad"))
+}
+
+test "--by day shows where the difference from the count by cookie went" with scenarios {
+  expected = printed_table("day", [
+    "2027-01-04 3 2 1 1 390 3 8 10 4 1 1 1",
+    "total 3 2 1 1 390 3 8 10 4 1 1 1",
+  ])
+  with_tool(() => expect run_command("--by day", input: busy_day()) == expected)
+}
+
+test "a visit isn't cut at the zone's midnight, and only days with views have rows" with scenarios {
+  monday = view_line("2027-01-02T12:00:00Z", "kiosk")
+    + lines_from("2027-01-04T22:50:00Z", [on_cookie("pc", "0/ 9:59/cart")])
+  tuesday = lines_from("2027-01-04T23:00:00Z", [
+    on_cookie("pc", "0/pay 0+ann 3420+ann"),
+    on_cookie("phone", "4+ann 5/paid"),
+  ])
+  expected = printed_table("day", [
+    "2027-01-02 1 0 1 1 0 1 1 0 1 0 0 0",
+    "2027-01-04 1 1 0 0 900 0 2 0 1 0 0 0",
+    "2027-01-05 0 0 0 0 - 1 2 0 1 0 1 0",
+    "total 2 1 1 1 450 2 5 0 3 0 1 0",
+  ])
+  files = [("mon.jsonl", monday.bytes), ("tue.jsonl", tuesday.bytes)]
+  scenarios.run(main, autostart: false, files: files, () => {
+    expect run_command("--by day --zone Europe/Berlin tue.jsonl mon.jsonl") == expected
+  })
+}
+
+test "a day has one row, even if the clocks go back into it" with scenarios {
+  // At a minute past midnight, the clocks went back an hour.
+  input = lines_from("2006-10-29T02:29:00Z", [on_cookie("c", "0/ 1:30/ 5/")])
+  expected = printed_table("day", [
+    "2006-10-28 1 0 1 0 300 1 2 0 1 0 0 0",
+    "2006-10-29 0 0 0 0 - 0 1 0 0 0 0 0",
+    "total 1 0 1 0 300 1 3 0 1 0 0 0",
+  ])
+  with_tool(() => expect run_command("--by day --zone America/St_Johns", input: input) == expected)
+}
+
+test "a wrong --by or --zone is named, before any input is read" with scenarios {
+  unknown = "--zone: must be the name of an IANA time zone, such as Europe/Berlin"
+  (options, message) = each(
+    ("--by week", "--by has to be one of day, page"),
+    ("--by day --zone Europe/Atlantis", unknown),
+    ("--by day --zone europe/berlin", unknown),
+    ("--by day --zone=", unknown),
+    ("--zone UTC", "--zone can only be used with --by day"),
+    ("--by page --zone UTC", "--zone can only be used with --by day"),
+  )
+  with_tool(() => {
+    result = run_command("{options} bad")
+    expect result.exit_code == 2 and result.stdout == ""
+    expect result.stderr.contains(message)
+  })
+}
+
+fn dateless(time: Str) -> CommandResult {
+  message = "the page view at {time} has a date outside the years 0 to 9999 in this zone"
+  CommandResult { exit_code: 1, stderr: "visits: {message}\n" }
+}
+
+test "a view whose date in the zone is out of range stops the run" with scenarios {
+  (name, time) =
+    each(("Asia/Tokyo", "9999-12-31T23:59:59Z"), ("America/New_York", "0000-01-01T00:00:00.5Z"))
+  input = view_line("2027-01-04T09:00:00Z", "pc") + view_line(time, "pc")
+  with_tool(() => {
+    expect run_command("--by day --zone {name}", input: input) == dateless(time)
+    expect run_command("--by day", input: input).stdout.contains("\n{time[..10]}\t1\t")
+  })
+}
+
+test "the earliest view with no date is named, even a robot's, but never a sign" with scenarios {
+  input =
+    lines_from("9999-12-31T20:00:00Z", [on_cookie("a", "0+ann 5/"), on_cookie("bot", "1/ 2/ 3/")])
+  with_tool(() => {
+    expect run_command("--by day --zone Asia/Tokyo --robot-run 3", input: input)
+      == dateless("9999-12-31T20:01:00Z")
+  })
 }
 
 const sample: [u8] = embed "../sample.jsonl"

@@ -22,10 +22,14 @@ fn cells(counts: Counts) -> List<(Str, Int?)> {
   ]
 }
 
-table heading(grouping: Grouping) -> Str { :page => "page" }
+table heading(grouping: Grouping) -> Str {
+  :day(_) => "day"
+  :page   => "page"
+}
 
 fn label_text(label: Label) -> Text {
   match label {
+    :day(date) => "{date}"
     // Visitors choose their own pages, which mustn't add a field or a line, or reach a terminal.
     :page(page) => printf.replace_control_chars(page)
   }
