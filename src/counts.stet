@@ -1,4 +1,5 @@
 // The columns of a table.
+import json { Json }
 import ./events { Id }
 import ./marks { MarkedView }
 import ./sessions { Session }
@@ -18,6 +19,8 @@ pub data Counts {
   less_joined: Int,
   plus_split: Int,
 }
+
+Counts is Json { writes_null = true }
 
 fn account_of(session: Session) -> Id? {
   if session.visitor() is :account(name) { name } else { none }

@@ -7,6 +7,7 @@ import tzdata
 import zone { Zone }
 import ./events { Events }
 import ./json_report
+import ./json_table
 import ./pauses { Pause }
 import ./robots { RunLength }
 import ./stitch { Report, Rules, stitch }
@@ -19,7 +20,7 @@ data Options {
   files: List<cli.File>,
   pause: Pause = 30m,         // a gap this long ends a session
   robot_run: RunLength = 10,  // this many evenly spaced views in a row are a robot's
-  json: Bool,                 // print JSON Lines, with every view
+  json: Bool,                 // print JSON Lines, with every view or row
   by: By?,                    // print a table of totals, with a row for each day or page
   zone: ZoneName?,            // for --by day, use this IANA time zone and not UTC
 } where zone is none or by == :day, "--zone can only be used with --by day"
@@ -100,7 +101,11 @@ fn print_table(report: Report, grouping: Grouping, options: Options) -> u8 {
     return report_error(1, "{e}")
   }
 
-  io.with_stdout(add => text_table.write(totals, add)) catch e { return report_lost_output(e) }
+  io.with_stdout(add => {
+    if options.json { json_table.write(totals, add) } else { text_table.write(totals, add) }
+  }) catch e {
+    return report_lost_output(e)
+  }
 
   0
 }

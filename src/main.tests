@@ -620,6 +620,52 @@ test "the earliest view with no date is named, even a robot's, but never a sign"
   })
 }
 
+test "--json gives each day as an object, with a day of 25 hours as one" with scenarios {
+  input = [
+    lines_from("2027-11-07T03:00:00Z", [on_cookie("a", "0+ann")]) + "\n",
+    view_line("2027-11-07T03:59:59Z", "a"),
+    view_line("2027-11-07T04:00:00Z", "b"),
+    view_line("2027-11-07T04:00:01.600000Z", "b", "/x"),
+    view_line("2027-11-08T04:59:56Z", "a"),
+    view_line("2027-11-08T04:59:58.600000Z", "a", "/x"),
+    view_line("2027-11-08T05:00:00Z", "c"),
+  ].join("")
+  expected = [
+    `{"type":"day","day":"2027-11-06","visits":1,"accounts":1,"anonymous":0,"bounces":1,"mean_seconds":0,"exits":1,"views":1,"robot_views":0,"by_cookie":1,"less_robots":0,"less_joined":0,"plus_split":0}`,
+    `{"type":"day","day":"2027-11-07","visits":2,"accounts":1,"anonymous":1,"bounces":0,"mean_seconds":2,"exits":2,"views":4,"robot_views":0,"by_cookie":2,"less_robots":0,"less_joined":0,"plus_split":0}`,
+    `{"type":"day","day":"2027-11-08","visits":1,"accounts":0,"anonymous":1,"bounces":1,"mean_seconds":0,"exits":1,"views":1,"robot_views":0,"by_cookie":1,"less_robots":0,"less_joined":0,"plus_split":0}`,
+    `{"type":"total","visits":4,"accounts":1,"anonymous":2,"bounces":2,"mean_seconds":1,"exits":4,"views":6,"robot_views":0,"by_cookie":4,"less_robots":0,"less_joined":0,"plus_split":0}`,
+  ].join("\n")
+  with_tool(() => {
+    expect run_command("--by day --zone America/New_York --json", input: input)
+      == CommandResult { stdout: "{expected}\n" }
+  })
+}
+
+test "--json keeps a page exactly, and has null for no mean" with scenarios {
+  input = lines_from("2027-01-04T09:00:00Z", [
+    on_cookie("k", "0/poll 1/poll 2/poll 2:20/b 12:20/b 12:20/b"),
+    on_cookie("x", `59+ann 60/Z\tz`),
+    on_cookie("y", "59:30+ann 60/a"),
+  ])
+  expected = [
+    `{"type":"page","page":"/b","visits":2,"accounts":0,"anonymous":2,"bounces":1,"mean_seconds":0,"exits":2,"views":3,"robot_views":0,"by_cookie":1,"less_robots":0,"less_joined":0,"plus_split":1}`,
+    `{"type":"page","page":"/Z\tz","visits":1,"accounts":1,"anonymous":0,"bounces":0,"mean_seconds":0,"exits":0,"views":1,"robot_views":0,"by_cookie":1,"less_robots":0,"less_joined":0,"plus_split":0}`,
+    `{"type":"page","page":"/a","visits":0,"accounts":0,"anonymous":0,"bounces":0,"mean_seconds":null,"exits":1,"views":1,"robot_views":0,"by_cookie":1,"less_robots":0,"less_joined":1,"plus_split":0}`,
+    `{"type":"page","page":"/poll","visits":0,"accounts":0,"anonymous":0,"bounces":0,"mean_seconds":null,"exits":0,"views":0,"robot_views":3,"by_cookie":1,"less_robots":1,"less_joined":0,"plus_split":0}`,
+    `{"type":"total","visits":3,"accounts":1,"anonymous":2,"bounces":1,"mean_seconds":0,"exits":3,"views":5,"robot_views":3,"by_cookie":4,"less_robots":1,"less_joined":1,"plus_split":1}`,
+  ].join("\n")
+  with_tool(() => {
+    expect run_command("--by page --json --pause 10m --robot-run 3", input: input)
+      == CommandResult { stdout: "{expected}\n" }
+  })
+}
+
+test "--json gives just the total for a log with no views" with scenarios {
+  total = `{"type":"total","visits":0,"accounts":0,"anonymous":0,"bounces":0,"mean_seconds":null,"exits":0,"views":0,"robot_views":0,"by_cookie":0,"less_robots":0,"less_joined":0,"plus_split":0}`
+  with_tool(() => expect run_command("--by day --json") == CommandResult { stdout: "{total}\n" })
+}
+
 const sample: [u8] = embed "../sample.jsonl"
 const readme: [u8] = embed "../README.md"
 
