@@ -7,6 +7,7 @@ import ./holders { Doubt, JoinReason }
 import ./events { Events, View }
 import ./model { Placed, expected_outcome }
 import ./samples { combined, json_lines, on_cookie, random_log }
+import ./table_model { expected_rows }
 
 const laptop = """
   \{"type":"view","time":"2027-01-04T09:00:00Z","cookie":"laptop","page":"/"}
@@ -473,14 +474,15 @@ test "the command prints what the model gives, for shuffled lines" with scenario
   })
 }
 
-// The lines for stories whose minute 0 is `start`.
-fn lines_from(start: Str, logs: [Events]) -> Text {
+// Moves a log so that its minute 0 is `start`.
+fn starting_at(start: Str, take log: Events) -> Events {
   shift = (time.parse(start) else panic("a time")) - Moment.epoch()
-  var log = combined(logs)
   for edit view in log.views { view.time += shift }
   for edit sign in log.signs { sign.time += shift }
-  json_lines(log)
+  log
 }
+
+fn lines_from(start: Str, logs: [Events]) -> Text { json_lines(starting_at(start, combined(logs))) }
 
 fn view_line(time: Str, cookie: Str, page: Str = "/") -> Text {
   "\{\"type\":\"view\",\"time\":\"{time}\",\"cookie\":\"{cookie}\",\"page\":{json.quote(page)}}\n"
@@ -664,6 +666,34 @@ test "--json keeps a page exactly, and has null for no mean" with scenarios {
 test "--json gives just the total for a log with no views" with scenarios {
   total = `{"type":"total","visits":0,"accounts":0,"anonymous":0,"bounces":0,"mean_seconds":null,"exits":0,"views":0,"robot_views":0,"by_cookie":0,"less_robots":0,"less_joined":0,"plus_split":0}`
   with_tool(() => expect run_command("--by day --json") == CommandResult { stdout: "{total}\n" })
+}
+
+test "each table is the model's, for shuffled lines on both sides of midnight" with scenarios {
+  set_time_limit(120s)
+  (grouping, start, offset): (Str, Str, Duration?) = each(
+    ("page", "2027-01-04T23:48:00Z", none),
+    ("day", "1969-12-31T23:48:00Z", 0s),
+    ("day --zone Asia/Kolkata", "2027-01-04T18:18:00Z", 330m),
+  )
+  with_tool(() => {
+    var rng = random.new(4), used_columns = Set<Int>()
+    for _ in 0..300 {
+      log = starting_at(start, random_log(edit rng))
+      (minutes, run) = (1 + rng.below(6), 3 + rng.below(2))
+      rows = expected_rows(expected_outcome(log, 1m * minutes, run), 1m * minutes, offset)
+      var lines: List<Text> = json_lines(log).lines().map(line => copy line)
+      rng.shuffle(edit lines)
+      options = "--by {grouping} --pause {minutes}m --robot-run {run}"
+      expect run_command(options, input: lines.join("\n"))
+        == printed_table(grouping.cut(' ').0, rows.map(row => row[..]))
+
+      for column, value in rows[rows.size - 1].words().list() {
+        if (value.to_int() else 0) > 0 { used_columns.add(column) }
+      }
+    }
+
+    expect used_columns.size == 12
+  })
 }
 
 const sample: [u8] = embed "../sample.jsonl"

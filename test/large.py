@@ -1,13 +1,14 @@
 #!/usr/bin/env python3
 # Runs the built program, $PROGRAM, on a large made-up log whose true visits are known, and checks
-# the three rules of SPEC.md on what it prints. An argument sets the number of households.
+# the three rules of SPEC.md on what it prints, and then its tables. An argument sets the number of
+# households.
 import json
 import os
 import random
 import subprocess
 import sys
-from collections import Counter
-from datetime import datetime, timezone
+from collections import Counter, defaultdict
+from datetime import datetime, timedelta, timezone
 
 HOUSEHOLDS = int(sys.argv[1]) if len(sys.argv) > 1 else 2000
 DAY = 86400
@@ -93,3 +94,51 @@ assert run("--json") == output, "shuffling changed the output"
 human, robot = sum(views.values()) - sum(robot_views.values()), sum(robot_views.values())
 summary = f"{human:,} page views in {len(visits):,} sessions, and {robot:,} page views by robots"
 assert run().decode().splitlines()[-1] == summary
+
+
+# The first view of each cookie visit.
+firsts, last_seen = set(), {}
+for key in sorted(views):
+    time, cookie = datetime.fromisoformat(key[0]), key[1]
+    if cookie not in last_seen or time - last_seen[cookie] >= timedelta(minutes=30):
+        firsts.add(key)
+    last_seen[cookie] = time
+
+
+def true_rows(label):
+    """Counts each row from the true visits. `label` gives a view's row."""
+    rows, accounts, seconds = defaultdict(Counter), defaultdict(set), Counter()
+    for account, seen in visits:
+        row = label(seen[0])
+        rows[row].update(visits=1, plus_split=int(seen[0] not in firsts))
+        rows[label(seen[-1])]["exits"] += 1
+        accounts[row].add(account)
+        start, end = (datetime.fromisoformat(key[0]) for key in (seen[0], seen[-1]))
+        seconds[row] += (end - start) // timedelta(seconds=1)
+    for row, names in accounts.items():
+        rows[row].update(accounts=len(names), mean_seconds=seconds[row] // rows[row]["visits"])
+    for key, count in views.items():
+        rows[label(key)]["robot_views" if key in robot_views else "views"] += count
+    entries = {seen[0] for _, seen in visits}
+    for key in firsts:
+        rows[label(key)]["by_cookie"] += 1
+        if key not in entries:
+            rows[label(key)]["less_robots" if key in robot_views else "less_joined"] += 1
+    return rows
+
+
+def check_table(options, label, order):
+    header, *printed = [line.split("\t") for line in run(*options).decode().splitlines()]
+    rows = sorted(true_rows(label).items(), key=order) + list(true_rows(lambda _: "total").items())
+    for fields, (name, counts) in zip(printed, rows, strict=True):
+        if not counts["visits"]:
+            counts["mean_seconds"] = "-"
+        assert fields == [name] + [str(counts[column]) for column in header[1:]], (fields, counts)
+
+
+def date_in_kolkata(key):
+    return str((datetime.fromisoformat(key[0]) + timedelta(hours=5.5)).date())
+
+
+check_table(["--by", "page"], lambda key: key[2], lambda row: (-row[1]["visits"], row[0]))
+check_table(["--by", "day", "--zone", "Asia/Kolkata"], date_in_kolkata, lambda row: row[0])

@@ -28,6 +28,12 @@ expect_text err 'no such file or folder'
 expect_exit 0 "$PROGRAM" --help
 expect_text out usage
 
+# Dates are UTC's, whatever the machine's zone. Honolulu's would be the day before.
+expect_exit 0 env TZ=Pacific/Honolulu "$PROGRAM" --by day in
+expect_text out 2027-01-04
+expect_exit 0 env TZ=Asia/Tokyo "$PROGRAM" --by day --zone Pacific/Honolulu in
+expect_text out 2027-01-03
+
 # Each of these runs a command whose output can't be written.
 to_full_disk() { "$@" > /dev/full; }
 to_closed_output() { "$@" >&-; }
@@ -38,9 +44,9 @@ to_closed_pipe() {
 }
 
 # A short report is lost when it's flushed at the end, and a long one while it's being written.
-seq 3000 | sed 's|.*|{"type":"view","time":"2027-01-04T09:00:00Z","cookie":"c&","page":"/"}|' > long
+seq 3000 | sed 's|.*|{"type":"view","time":"2027-01-04T09:00:00Z","cookie":"c&","page":"/&"}|' > long
 for log in in long; do
-  for format in '' --json; do
+  for format in '' --json '--by page' '--by day --json'; do
     expect_exit 3 to_full_disk "$PROGRAM" $format $log
     expect_text err 'visits: the output is incomplete: "standard output": the disk is full'
 
