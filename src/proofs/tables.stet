@@ -1,0 +1,80 @@
+// The lemmas behind the claims in tables.stet.
+part of tables
+
+// Each view has just one row.
+spec fn cover(rows: [Row], views: [MarkedView], grouping: Grouping) -> Bool {
+  rows.all_distinct(row => row.label) and every each in views {
+    any row in rows { row.label == label_of(each.view, grouping) }
+  }
+}
+
+spec fn are_rows_of(rows: [Row], views: [MarkedView], grouping: Grouping) -> Bool {
+  cover(rows, views, grouping) and every row in rows {
+    row.counts.are_of(views.filter(each => label_of(each.view, grouping) == row.label))
+  }
+}
+
+proof fn one_row_each(rows: [Row], label: Label) {
+  require rows.all_distinct(row => row.label)
+
+  claim rows.count(row => row.label == label) == Int(any row in rows { row.label == label })
+}
+
+proof fn count_by_rows(
+  rows: [Row],
+  views: [MarkedView],
+  grouping: Grouping,
+  is_counted: fn(MarkedView) -> Bool,
+) {
+  require cover(rows, views, grouping)
+  decreases views.size
+
+  claim rows.sum(
+    row => views.count(each => label_of(each.view, grouping) == row.label and is_counted(each))
+  ) == views.count(is_counted)
+
+  if views.last() is some(last) {
+    others = views[..views.size - 1]
+    count_by_rows(rows, others, grouping, is_counted)
+    one_row_each(rows, label_of(last.view, grouping))
+    prove rows.sum(
+      row => views.count(each => label_of(each.view, grouping) == row.label and is_counted(each))
+    )
+      == rows.sum(
+        row => others.count(each => label_of(each.view, grouping) == row.label and is_counted(each))
+      ) + rows.count(row => row.label == label_of(last.view, grouping) and is_counted(last))
+  }
+}
+
+proof fn column_adds_up(
+  rows: [Row],
+  views: [MarkedView],
+  grouping: Grouping,
+  column: fn(Row) -> Int,
+  is_counted: fn(MarkedView) -> Bool,
+) {
+  require cover(rows, views, grouping)
+  require every row in rows {
+    column(row)
+      == views.filter(each => label_of(each.view, grouping) == row.label).count(is_counted)
+  }
+
+  claim rows.sum(column) == views.count(is_counted)
+
+  count_by_rows(rows, views, grouping, is_counted)
+  sum_same(
+    rows,
+    column,
+    row => views.count(each => label_of(each.view, grouping) == row.label and is_counted(each)),
+  )
+}
+
+proof fn rows_add_up(rows: [Row], total: Counts, views: [MarkedView], grouping: Grouping) {
+  require are_rows_of(rows, views, grouping), total.are_of(views)
+
+  claim add_up_to(rows, total)
+
+  column_adds_up(rows, views, grouping, row => row.counts.visits, each => each.entry_of is not none)
+  column_adds_up(rows, views, grouping, row => row.counts.views, each => not each.is_robot)
+  column_adds_up(rows, views, grouping, row => row.counts.robot_views, each => each.is_robot)
+}
