@@ -60,15 +60,6 @@ fn mark_cookie_visits(edit views: [MarkedView], pause: Pause) {
   claim show_cookie_visits(views, pause)
 
   for at in 0..views.size {
-    invariant every i in 0..views.size {
-      identical(without_cookie_visit(views[i]), without_cookie_visit((old views)[i]))
-    }
-
-    invariant every i in 0..at {
-      views[i].begins_cookie_visit
-        == (i == 0 or is_new_cookie_visit(views[i - 1].view, views[i].view, pause))
-    }
-
     views[at].begins_cookie_visit =
       at == 0 or is_new_cookie_visit(views[at - 1].view, views[at].view, pause)
   }

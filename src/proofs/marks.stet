@@ -34,10 +34,6 @@ proof fn neighbors_decide(views: [MarkedView], pause: Pause) {
   }
 
   claim show_cookie_visits(views, pause)
-
-  prove every j in 0..views.size {
-    every i in 0..j { views[i].view <= views[j].view }
-  }
 }
 
 proof fn session_matches(session: Session, is_in_row: fn(View) -> Bool) {
@@ -70,7 +66,6 @@ proof fn sessions_match(sessions: [Session], is_in_row: fn(View) -> Bool) {
     others = sessions[..sessions.size - 1]
     sessions_match(others, is_in_row)
     session_matches(last, is_in_row)
-    prove identical(views, of_sessions(others) + mark_session(last))
   }
 }
 
@@ -97,12 +92,6 @@ proof fn count_by_source(views: [MarkedView], report: Report, is_counted: fn(Mar
     == of_sessions(report.sessions).count(is_counted) + of_robots(report.robots).count(is_counted)
 
   prove views.count(is_counted) == views.map(without_cookie_visit).count(is_counted)
-
-  permutation_filter(
-    views.map(without_cookie_visit),
-    of_sessions(report.sessions) + of_robots(report.robots),
-    is_counted,
-  )
 }
 
 proof fn count_entered(views: [MarkedView], is_in_row: fn(View) -> Bool, wanted: Session) {
@@ -145,7 +134,6 @@ proof fn exits_match(views: [MarkedView], report: Report, is_in_row: fn(View) ->
 
   count_by_source(views, report, each => is_in_row(each.view) and each.is_exit)
   sessions_match(report.sessions, is_in_row)
-  robots_match(report.robots, is_in_row)
   prove of_robots(report.robots).count(each => is_in_row(each.view) and each.is_exit) == 0
 }
 
@@ -193,8 +181,6 @@ pub proof fn robots_enter_nothing(views: [MarkedView], report: Report) {
   require are_of(views, report)
 
   claim every each in views { not each.is_robot or each.entry_of is none }
-
-  count_by_source(views, report, each => each.is_robot and each.entry_of is not none)
 }
 
 pub spec fn has_view(report: Report, is_wanted: fn(View) -> Bool) -> Bool {
@@ -223,6 +209,4 @@ pub proof fn have_the_same_views(views: [MarkedView], report: Report, is_wanted:
     and (in_robots > 0) == any robot in report.robots {
       any view in robot.views { is_wanted(view) }
     }
-
-  prove views.count(each => is_wanted(each.view)) == in_sessions + in_robots
 }

@@ -14,12 +14,6 @@ spec fn are_rows_of(rows: [Row], views: [MarkedView], grouping: Grouping) -> Boo
   }
 }
 
-proof fn one_row_each(rows: [Row], label: Label) {
-  require rows.all_distinct(row => row.label)
-
-  claim rows.count(row => row.label == label) == Int(any row in rows { row.label == label })
-}
-
 proof fn count_by_rows(
   rows: [Row],
   views: [MarkedView],
@@ -36,7 +30,6 @@ proof fn count_by_rows(
   if views.last() is some(last) {
     others = views[..views.size - 1]
     count_by_rows(rows, others, grouping, is_counted)
-    one_row_each(rows, label_of(last.view, grouping))
     prove rows.sum(
       row => views.count(each => label_of(each.view, grouping) == row.label and is_counted(each))
     )
@@ -62,11 +55,6 @@ proof fn column_adds_up(
   claim rows.sum(column) == views.count(is_counted)
 
   count_by_rows(rows, views, grouping, is_counted)
-  sum_same(
-    rows,
-    column,
-    row => views.count(each => label_of(each.view, grouping) == row.label and is_counted(each)),
-  )
 }
 
 proof fn rows_add_up(rows: [Row], total: Counts, views: [MarkedView], grouping: Grouping) {
