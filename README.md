@@ -44,11 +44,75 @@ It reads the files that you name as one log, or else standard input.
 |-|-|-|
 | `--pause TIME` | `30m` | A gap this long, or longer, ends a session |
 | `--robot-run N` | `10` | This many evenly spaced views in a row are a robot's (at least 3) |
-| `--json` | | Print a line of JSON for each session and each robot, which lists all of its views |
+| `--json` | | Print a line of JSON for each session and each robot, which lists all of its views. With `--by`, print one for each row |
+| `--by day`, `--by page` | | Print a table of totals in place of the sessions and robots |
+| `--zone NAME` | UTC | With `--by day`, take dates from the clocks of this IANA zone, such as `Europe/Berlin` |
 
 It exits with 1 for an invalid line, which it names, and with 2 for a wrong option or a file that it
-can't read. In both cases it prints no report. The whole log is held in memory: 2.4 million lines
-took about 5 seconds and 1.4 GB.
+can't read. With `--zone`, it also exits with 1 for a view whose date there is outside the years 0 to
+9999, and gives its time. In all these cases it prints no report or table. The whole log is held in
+memory: 2.4 million lines took 5 to 8 seconds and 1.4 GB, and a table took about a fifth longer.
+
+## Totals by day or page
+
+    tmp/visits --by day sample.jsonl
+
+prints, with one tab between fields,
+
+```
+day	visits	accounts	anonymous	bounces	mean_seconds	exits	views	robot_views	by_cookie	less_robots	less_joined	plus_split
+2027-01-04	3	2	1	2	370	3	7	10	3	1	1	2
+total	3	2	1	2	370	3	7	10	3	1	1	2
+```
+
+So a count by cookie finds 3 visits here. One is a robot's, and one only continues Ann's visit on her
+phone. But the laptop's one hides 2 more, which makes 3 − 1 − 1 + 2 = 3 visits. `--by page` prints
+
+```
+page	visits	accounts	anonymous	bounces	mean_seconds	exits	views	robot_views	by_cookie	less_robots	less_joined	plus_split
+/	1	1	0	0	1110	0	1	0	1	0	0	0
+/login	1	0	1	1	0	1	1	0	0	0	0	1
+/orders	1	1	0	1	0	1	1	0	0	0	0	1
+/boots	0	0	0	0	-	0	1	0	0	0	0	0
+/cart	0	0	0	0	-	0	2	0	1	0	1	0
+/health	0	0	0	0	-	0	0	10	1	1	0	0
+/paid	0	0	0	0	-	1	1	0	0	0	0	0
+total	3	2	1	2	370	3	7	10	3	1	1	2
+```
+
+The whole log is stitched first, so nothing is cut at midnight. **A day's row is only complete if the
+neighboring days' logs are given too,** since a visit may begin the day before or end the day after.
+
+Each page view, robots' included, is in the row of its date or its page. There are no other rows but
+the last, `total`, which treats the whole log as one row. So it counts each account once, and its mean
+is over all sessions. Days go earliest first. Pages go by most `visits`, and then by their UTF-8 bytes.
+
+| Column | Counts |
+|-|-|
+| `visits` | Sessions whose entry view is in the row |
+| `accounts` | Different accounts among those sessions |
+| `anonymous` | Those sessions with no account |
+| `bounces` | Those with exactly one page view |
+| `mean_seconds` | The mean of their exact durations, rounded down to a whole second, or `-` if there are none |
+| `exits` | Sessions whose exit view is in the row |
+| `views` | The row's page views that are in sessions |
+| `robot_views` | Its page views that are robots' |
+| `by_cookie` | Cookie visits whose first view is in the row |
+| `less_robots` | Those whose first view is a robot's |
+| `less_joined` | Those whose first view is in a session, and isn't its entry view |
+| `plus_split` | Sessions counted in `visits` whose entry view isn't the first of a cookie visit |
+
+A *cookie visit* is one cookie's views, robots' included, cut at gaps of `--pause` or longer, with
+sign-ins and sign-outs disregarded. Of repeated views, only the first copy can begin a session or a
+cookie visit. In every row, `visits` = `by_cookie` − `less_robots` − `less_joined` + `plus_split`.
+
+The text shows a control character in a page as U+FFFD, and pages that then look alike keep their own
+rows. With `--json` there's no header, and each row is an object on a line: `"type"` (`"day"`, `"page"`
+or `"total"`), then the `"day"` or the exact `"page"` except in the total, and then the columns, with
+null for `-`.
+
+The zones' rules are built into the program. If a country changes its clocks, build it again with a
+newer Stet.
 
 ## Input
 
@@ -117,11 +181,12 @@ A log can't settle these, so the rules have to guess.
 
 ## What's proved, and what's tested
 
-The proofs cover one step, `stitch` in src/stitch.stet: from the events that were read to the sessions
-and robots that are handed to the printer. They hold for every log, `--pause` and `--robot-run`.
+The proofs cover two steps. `stitch`, in src/stitch.stet, goes from the events that were read to the
+sessions and robots that are handed to the printer. `tabulate`, in src/tables.stet, goes from those to
+a table's rows. They hold for every log, `--pause`, `--robot-run`, `--by` and `--zone`.
 
 **The whole log**
-- That step always ends, and never crashes unless memory runs out.
+- Stitching always ends, and never crashes unless memory runs out.
 - Every page view is in exactly one session or in the robot list, and none is made up.
 - The order of the events doesn't change the result, and nor does adding a late sign-out. Every
   other sign-in and sign-out counts.
@@ -156,13 +221,28 @@ and robots that are handed to the printer. They hold for every log, `--pause` an
 - A session's entry is an earliest view, its exit a latest one, and its duration the time between
   them. Sessions are listed by their start.
 
+**Tables**
+- Making one never crashes unless memory runs out, and is refused exactly when a view's date in the
+  zone is out of range. Working out a date, and whether it's in range, is only tested.
+- In every row and in the total, `visits` = `by_cookie` − `less_robots` − `less_joined` + `plus_split`.
+  Cookie visits are found to begin just where they should. That each of those four columns counts the
+  right ones is only tested.
+- `visits`, `anonymous`, `bounces`, `mean_seconds`, `exits`, `views` and `robot_views` are what the
+  report's sessions and robots give for that row, or for the whole log in the total.
+- No day or page has two rows, and the rows' `visits`, `views` and `robot_views` add up to the total's.
+  So no session or view is left out, or counted twice.
+- The order of the events doesn't change a table.
+
 These are only tested:
 - Reading the lines and the options, printing both reports, and the exit codes. The whole `--json`
   output is compared with a plain model's on 300 random logs, and each reason's wording has an example.
 - The order of views and sessions that tie at one instant, where one robot ends and the next begins,
   and the robots' order and durations. The model checks these too.
-- That the built program recovers the true visits from a made-up log of 160,000 lines, and prints the
-  same when it's shuffled.
+- Printing a table, its `accounts`, which row a view belongs in, the rows' order, and that none is
+  empty. Whole tables are compared with a plain model's on 300 random logs: by page, by day in UTC and
+  by day in a zone. Daylight saving and the JSON form have examples.
+- That the built program recovers the true visits from a made-up log of 160,000 lines, prints the
+  same when it's shuffled, and gives the true tables.
 
 These are checked as the input is read: that a cookie or an account isn't empty, damaged or one of
 the stand-ins above, that a time is in the years 0 to 9999, and that the options are in range.

@@ -700,8 +700,9 @@ const sample: [u8] = embed "../sample.jsonl"
 const readme: [u8] = embed "../README.md"
 
 test "the README shows what the sample gives" with scenarios {
+  options = each("", "--by day", "--by page")
   with_tool(() => {
-    shown = "```\n{run_command("", input: sample).stdout}```"
+    shown = "```\n{run_command(options, input: sample).stdout}```"
     expect readme.contains(shown)
   })
 }

@@ -37,7 +37,7 @@ fn is_new_cookie_visit(previous: View, view: View, pause: Pause) -> Bool {
 }
 
 // The views are in order, and one begins a cookie visit exactly when none before it is on its
-// cookie and within a pause. Of repeated views, only the first copy can be an entry.
+// cookie and within a pause. An entry goes before the copies of it that aren't entries.
 pub spec fn show_cookie_visits(views: [MarkedView], pause: Pause) -> Bool {
   every at, each in views {
     (every before in 0..at {
