@@ -1,7 +1,12 @@
 # Notes
 
 ## Open questions
-None. README.md gives the cases that a log can't settle, under Limits.
+- With `--merge-pages`, is a row's "first view in the log" its earliest? It's taken to be. If it were
+  the one on the first line, shuffling the lines or naming the files in another order could rename
+  and reorder the rows, against rule 3. The two only differ if a row's lines are out of order of time,
+  or its earliest views are at one instant.
+
+README.md gives the cases that a log can't settle, under Limits.
 
 ## Rules that must always hold
 1. Every page view lands in exactly one session or in the robot list.
@@ -19,13 +24,17 @@ None. README.md gives the cases that a log can't settle, under Limits.
    with each counted by its own definition.
 10. Each session is in the `visits` of exactly one day or page, and each page view is counted in
     exactly one. So the total agrees with the ordinary report, whatever the grouping or zone.
+11. With `--merge-pages`, two views share a row exactly when their paths differ only in the case of
+    A to Z, in slashes at the end, or in both. Only the rows change, so the total is the same with
+    and without it.
 
 ## Other rules
 - If an account signs out twice, the second has a landing page of its own, unless it's late.
 - A sign-out at the very instant of the next person's sign-in isn't late. If two accounts sign
   in at one instant, neither's sign-in makes the other's sign-out late.
 - At one instant on a cookie, sign-outs come first, then sign-ins, then views.
-- Views at one instant are ordered by cookie and then by page, which settles entry and exit pages.
+- Views at one instant are ordered by cookie and then by page, which settles entry and exit pages,
+  and which view names a merged row. That's the whole page as it's written, even with `--merge-pages`.
 - A repeated view line is another view. A repeated sign-in or sign-out line changes nothing.
 - A sign-in, or a sign-out that isn't late, keeps a sitting going, but only views keep a session
   going, or make one.
