@@ -23,7 +23,10 @@ data Options {
   json: Bool,                 // print JSON Lines, with every view or row
   by: By?,                    // print a table of totals, with a row for each day or page
   zone: ZoneName?,            // for --by day, use this IANA time zone and not UTC
-} where zone is none or by == :day, "--zone can only be used with --by day"
+  merge_pages: Bool,          // for --by page, give a page one row, however its address is written
+}
+  where zone is none or by == :day, "--zone can only be used with --by day",
+    not merge_pages or by == :page, "--merge-pages can only be used with --by page"
 
 type By = day | page
 
@@ -41,7 +44,7 @@ fn Options.clocks(self) -> Zone {
 fn Options.grouping(self) -> Grouping? {
   match try @by {
     :day => :day(@clocks())
-    :page => :page
+    :page => if @merge_pages { :merged_page } else { :page }
   }
 }
 

@@ -668,6 +668,146 @@ test "--json gives just the total for a log with no views" with scenarios {
   with_tool(() => expect run_command("--by day --json") == CommandResult { stdout: "{total}\n" })
 }
 
+// Ann and a stranger reach two pages by seven addresses.
+fn ad_clicks() -> Text {
+  lines_from("2027-01-04T09:00:00Z", [
+    on_cookie("laptop", "0/Shoes?gclid=1 0:30+ann 1/cart 120/shoes?gclid=2 120:30/shoes?page=2"),
+    on_cookie("phone", "3:20/shoes/#sizes 3:30+ann 5:01/cart/?step=2"),
+    on_cookie("tablet", "60/SHOES"),
+  ])
+}
+
+test "--merge-pages counts each column over the merged row, and keeps the total" with scenarios {
+  total = "total 3 1 1 1 110 3 7 0 4 0 1 0"
+  merged = printed_table("page", [
+    "/Shoes 3 1 1 1 110 2 5 0 4 0 1 0",
+    "/cart 0 0 0 0 - 1 2 0 0 0 0 0",
+    total,
+  ])
+  apart = printed_table("page", [
+    "/SHOES 1 0 1 1 0 1 1 0 1 0 0 0",
+    "/Shoes?gclid=1 1 1 0 0 301 0 1 0 1 0 0 0",
+    "/shoes?gclid=2 1 1 0 0 30 0 1 0 1 0 0 0",
+    "/cart 0 0 0 0 - 0 1 0 0 0 0 0",
+    "/cart/?step=2 0 0 0 0 - 1 1 0 0 0 0 0",
+    "/shoes/#sizes 0 0 0 0 - 0 1 0 1 0 1 0",
+    "/shoes?page=2 0 0 0 0 - 1 1 0 0 0 0 0",
+    total,
+  ])
+  with_tool(() => {
+    expect run_command("--by page --merge-pages", input: ad_clicks()) == merged
+    expect run_command("--by page", input: ad_clicks()) == apart
+  })
+}
+
+// A view of each page in turn, ten seconds apart and each on a cookie of its own.
+fn bounces_on(pages: [Str]) -> Text {
+  start = time.parse("2027-01-04T09:00:00Z") else panic("a time")
+  List.filled_by(pages.size, at => view_line("{start + 10s * at}", "c{at}", pages[at])).join("")
+}
+
+test "a merged row keeps the spelling of its first view's path" with scenarios {
+  input = bounces_on([
+    "/?ad=1",
+    "?ad=1",
+    "//",
+    "",
+    "/Sale/WinterBoots/#top?x",
+    "/sale/winterboots//?next=/a#b",
+    "/sale//winterboots",
+  ])
+  expected = printed_table("page", [
+    "/ 4 0 4 4 0 4 4 0 4 0 0 0",
+    "/Sale/WinterBoots/ 2 0 2 2 0 2 2 0 2 0 0 0",
+    "/sale//winterboots 1 0 1 1 0 1 1 0 1 0 0 0",
+    "total 7 0 7 7 0 7 7 0 7 0 0 0",
+  ])
+  with_tool(() => expect run_command("--by page --merge-pages", input: input) == expected)
+}
+
+test "--merge-pages decodes nothing, and rows that tie go by their names' bytes" with scenarios {
+  input = bounces_on(["/é", "/É", "/a", "/%61", "/Z", "/a%3Fb", "/a "])
+  names = ["/%61", "/Z", "/a", "/a␣", "/a%3Fb", "/É", "/é"]
+  rows = names.map(name => "{name} 1 0 1 1 0 1 1 0 1 0 0 0").join("\n")
+  stdout = printed_table("page", [rows, "total 7 0 7 7 0 7 7 0 7 0 0 0"]).stdout.replace("␣", " ")
+  with_tool(() => {
+    expect run_command("--by page --merge-pages", input: input) == CommandResult { stdout }
+  })
+}
+
+test "a robot's view can name a merged row" with scenarios {
+  input = lines_from("2027-01-04T09:00:00Z", [
+    on_cookie("monitor", List.filled_by(10, at => "{at}/Status/?n={at}").join(" ")),
+    on_cookie("pc", "16:40/status 17:25/help"),
+  ])
+  expected = [
+    `{"type":"page","page":"/Status/","visits":1,"accounts":0,"anonymous":1,"bounces":0,"mean_seconds":45,"exits":0,"views":1,"robot_views":10,"by_cookie":2,"less_robots":1,"less_joined":0,"plus_split":0}`,
+    `{"type":"page","page":"/help","visits":0,"accounts":0,"anonymous":0,"bounces":0,"mean_seconds":null,"exits":1,"views":1,"robot_views":0,"by_cookie":0,"less_robots":0,"less_joined":0,"plus_split":0}`,
+    `{"type":"total","visits":1,"accounts":0,"anonymous":1,"bounces":0,"mean_seconds":45,"exits":1,"views":2,"robot_views":10,"by_cookie":2,"less_robots":1,"less_joined":0,"plus_split":0}`,
+  ].join("\n")
+  with_tool(() => {
+    expect run_command("--by page --merge-pages --json", input: input)
+      == CommandResult { stdout: "{expected}\n" }
+  })
+}
+
+test "merging changes no entry or exit, and makes no bounce" with scenarios {
+  input = lines_from("2027-01-04T09:00:00Z", [
+    on_cookie("pc", "0/Zoo?x=1 0/apes"),
+    on_cookie("tv", "0:10/zoo 0:10/zoo"),
+  ])
+  expected = printed_table("page", [
+    "/Zoo 2 0 2 0 0 1 3 0 2 0 0 0",
+    "/apes 0 0 0 0 - 1 1 0 0 0 0 0",
+    "total 2 0 2 0 0 2 4 0 2 0 0 0",
+  ])
+  with_tool(() => expect run_command("--by page --merge-pages", input: input) == expected)
+}
+
+test "a merged row's name may be empty, and only --json keeps control characters" with scenarios {
+  input = bounces_on(["#top", "/", "/A\tb?x", "/a\tB/", "/A\nb"])
+  as_json = [
+    `{"type":"page","page":"","visits":2,"accounts":0,"anonymous":2,"bounces":2,"mean_seconds":0,"exits":2,"views":2,"robot_views":0,"by_cookie":2,"less_robots":0,"less_joined":0,"plus_split":0}`,
+    `{"type":"page","page":"/A\tb","visits":2,"accounts":0,"anonymous":2,"bounces":2,"mean_seconds":0,"exits":2,"views":2,"robot_views":0,"by_cookie":2,"less_robots":0,"less_joined":0,"plus_split":0}`,
+    `{"type":"page","page":"/A\nb","visits":1,"accounts":0,"anonymous":1,"bounces":1,"mean_seconds":0,"exits":1,"views":1,"robot_views":0,"by_cookie":1,"less_robots":0,"less_joined":0,"plus_split":0}`,
+    `{"type":"total","visits":5,"accounts":0,"anonymous":5,"bounces":5,"mean_seconds":0,"exits":5,"views":5,"robot_views":0,"by_cookie":5,"less_robots":0,"less_joined":0,"plus_split":0}`,
+  ].join("\n")
+  as_text = printed_table("page", [
+    " 2 0 2 2 0 2 2 0 2 0 0 0",
+    "/A\u{fffd}b 2 0 2 2 0 2 2 0 2 0 0 0",
+    "/A\u{fffd}b 1 0 1 1 0 1 1 0 1 0 0 0",
+    "total 5 0 5 5 0 5 5 0 5 0 0 0",
+  ])
+  with_tool(() => {
+    expect run_command("--by page --merge-pages --json", input: input)
+      == CommandResult { stdout: "{as_json}\n" }
+    expect run_command("--by page --merge-pages", input: input) == as_text
+  })
+}
+
+test "a row's first view goes by time, cookie and whole page, and never by line" with scenarios {
+  (first, second, name) = each(
+    (on_cookie("b", "0/shoes"), on_cookie("a", "1/SHOES"), "/shoes"),
+    (on_cookie("a", "0/shoes"), on_cookie("b", "0/SHOES"), "/shoes"),
+    (on_cookie("a", "0/shoes/"), on_cookie("a", "0/shoes?ad=1"), "/shoes/"),
+  )
+  input = json_lines(each(combined([first, second]), combined([second, first])))
+  with_tool(() => {
+    lines = run_command("--by page --merge-pages", input: input).stdout.lines()
+    expect lines.map(line => line.cut('\t').0).join(" ") == "page {name} total"
+  })
+}
+
+test "--merge-pages needs --by page, which is checked before any input is read" with scenarios {
+  options = each("", "--json", "--by day", "--by day --zone UTC")
+  file = each("laptop", "bad")
+  with_tool(() => {
+    result = run_command("{options} --merge-pages {file}")
+    expect result.exit_code == 2 and result.stdout == ""
+    expect result.stderr.contains("--merge-pages can only be used with --by page")
+  })
+}
+
 test "each table is the model's, for shuffled lines on both sides of midnight" with scenarios {
   set_time_limit(120s)
   (grouping, start, offset): (Str, Str, Duration?) = each(

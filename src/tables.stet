@@ -5,24 +5,33 @@ import ./counts { Counts }
 import ./days
 import ./events { Events, View }
 import ./marks { MarkedView }
+import ./pages
 import ./pauses { Pause }
 import ./stitch { Report, Rules }
 
 part proofs/tables
 
-pub type Grouping = day(Zone) | page
+pub type Grouping = day(Zone) | page | merged_page
 
-// What the views in a row have in common.
+// A row's name, or its key.
 pub type Label = day(Date) | page(Text)
 
 pub data Row { label: Label, counts: Counts }
 pub data Table { grouping: Grouping, rows: List<Row>, total: Counts }
 
-fn label_of(view: View, grouping: Grouping) -> Label {
+// What the views in a row have in common. It's also the row's label, unless pages are merged.
+fn key_of(view: View, grouping: Grouping) -> Label {
   match grouping {
     :day(clocks) => :day(days.date_of(view.time, clocks))
     :page => :page(view.page)
+    :merged_page => :page(pages.key_of(pages.path_of(view.page)))
   }
+}
+
+// The key that a row's label stands for.
+spec fn Row.key(self, grouping: Grouping) -> Label {
+  if grouping is :merged_page and @label is :page(path) { return :page(pages.key_of(path)) }
+  @label
 }
 
 // Days go earliest first. Pages go by most visits, and then by their bytes.
@@ -50,11 +59,20 @@ spec fn add_up_to(rows: [Row], total: Counts) -> Bool {
     and rows.sum(row => row.counts.robot_views) == total.robot_views
 }
 
+// The earliest view names the row. If the first line did, shuffling the log could change a table.
+fn merged_label(views: [MarkedView]) -> Label {
+  first = views.min_by(each => each.view.time_order()) else panic("a row has a view")
+  :page(pages.path_of(first.view.page))
+}
+
 fn count_rows(views: [MarkedView], grouping: Grouping) -> List<Row> {
   claim are_rows_of(result, views, grouping)
 
-  groups = views.group_by(each => label_of(each.view, grouping))
-  groups.map((label, group) => Row { label, counts: counts.count(group) })
+  groups = views.group_by(each => key_of(each.view, grouping))
+  groups.map((key, group) => Row {
+    label: if grouping is :merged_page { merged_label(group) } else { key },
+    counts: counts.count(group),
+  })
 }
 
 // `pause` is the one that the report was stitched with.
@@ -73,14 +91,14 @@ pub fn tabulate(report: Report, pause: Pause, grouping: Grouping) -> Table {
   // Each row counts what the report has on its day or page, and the total counts all of it.
   claim if succeeds {
     every row in result.rows {
-      row.counts.agree_with(report, view => label_of(view, grouping) == row.label)
+      row.counts.agree_with(report, view => key_of(view, grouping) == row.key(grouping))
     }
   }
 
   claim if succeeds { result.total.agree_with(report, _ => true) }
 
   // No day or page has two rows, and no session or view is left out or counted twice.
-  claim if succeeds { result.rows.all_distinct(row => row.label) }
+  claim if succeeds { result.rows.all_distinct(row => row.key(grouping)) }
   claim if succeeds { add_up_to(result.rows, result.total) }
 
   views = marks.mark(report, pause)
@@ -95,9 +113,14 @@ pub fn tabulate(report: Report, pause: Pause, grouping: Grouping) -> Table {
   proof rows_add_up(rows, total, views, grouping)
   prove every row in rows {
     row.counts.reconcile()
-      and row.counts.agree_with(report, view => label_of(view, grouping) == row.label)
+      and row.counts.agree_with(report, view => key_of(view, grouping) == row.key(grouping))
   } by {
-    counts.row_is_true(row.counts, views, report, view => label_of(view, grouping) == row.label)
+    counts.row_is_true(
+      row.counts,
+      views,
+      report,
+      view => key_of(view, grouping) == row.key(grouping),
+    )
   }
 
   rows.sort_by(row => row.order())

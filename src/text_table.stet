@@ -23,8 +23,8 @@ fn cells(counts: Counts) -> List<(Str, Int?)> {
 }
 
 table heading(grouping: Grouping) -> Str {
-  :day(_) => "day"
-  :page   => "page"
+  :day(_)               => "day"
+  :page or :merged_page => "page"
 }
 
 fn label_text(label: Label) -> Text {

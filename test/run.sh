@@ -27,6 +27,7 @@ expect_text err 'no such file or folder'
 
 expect_exit 0 "$PROGRAM" --help
 expect_text out usage
+expect_text out --merge-pages
 
 # Dates are UTC's, whatever the machine's zone. Honolulu's would be the day before.
 expect_exit 0 env TZ=Pacific/Honolulu "$PROGRAM" --by day in

@@ -3,14 +3,14 @@ part of tables
 
 // Each view has just one row.
 spec fn cover(rows: [Row], views: [MarkedView], grouping: Grouping) -> Bool {
-  rows.all_distinct(row => row.label) and every each in views {
-    any row in rows { row.label == label_of(each.view, grouping) }
+  rows.all_distinct(row => row.key(grouping)) and every each in views {
+    any row in rows { row.key(grouping) == key_of(each.view, grouping) }
   }
 }
 
 spec fn are_rows_of(rows: [Row], views: [MarkedView], grouping: Grouping) -> Bool {
   cover(rows, views, grouping) and every row in rows {
-    row.counts.are_of(views.filter(each => label_of(each.view, grouping) == row.label))
+    row.counts.are_of(views.filter(each => key_of(each.view, grouping) == row.key(grouping)))
   }
 }
 
@@ -24,18 +24,24 @@ proof fn count_by_rows(
   decreases views.size
 
   claim rows.sum(
-    row => views.count(each => label_of(each.view, grouping) == row.label and is_counted(each))
+    row => views.count(
+      each => key_of(each.view, grouping) == row.key(grouping) and is_counted(each)
+    )
   ) == views.count(is_counted)
 
   if views.last() is some(last) {
     others = views[..views.size - 1]
     count_by_rows(rows, others, grouping, is_counted)
     prove rows.sum(
-      row => views.count(each => label_of(each.view, grouping) == row.label and is_counted(each))
+      row => views.count(
+        each => key_of(each.view, grouping) == row.key(grouping) and is_counted(each)
+      )
     )
       == rows.sum(
-        row => others.count(each => label_of(each.view, grouping) == row.label and is_counted(each))
-      ) + rows.count(row => row.label == label_of(last.view, grouping) and is_counted(last))
+        row => others.count(
+          each => key_of(each.view, grouping) == row.key(grouping) and is_counted(each)
+        )
+      ) + rows.count(row => row.key(grouping) == key_of(last.view, grouping) and is_counted(last))
   }
 }
 
@@ -49,7 +55,7 @@ proof fn column_adds_up(
   require cover(rows, views, grouping)
   require every row in rows {
     column(row)
-      == views.filter(each => label_of(each.view, grouping) == row.label).count(is_counted)
+      == views.filter(each => key_of(each.view, grouping) == row.key(grouping)).count(is_counted)
   }
 
   claim rows.sum(column) == views.count(is_counted)
