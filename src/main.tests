@@ -6,8 +6,8 @@ import server/scenarios { CommandResult, run_command }
 import ./holders { Doubt, JoinReason }
 import ./events { Events, View }
 import ./model { Placed, expected_outcome }
-import ./samples { combined, json_lines, on_cookie, random_log }
-import ./table_model { expected_rows }
+import ./samples { combined, json_lines, on_cookie, random_address, random_log }
+import ./table_model { expected_merged_rows, expected_rows }
 
 const laptop = """
   \{"type":"view","time":"2027-01-04T09:00:00Z","cookie":"laptop","page":"/"}
@@ -833,6 +833,31 @@ test "each table is the model's, for shuffled lines on both sides of midnight" w
     }
 
     expect used_columns.size == 12
+  })
+}
+
+test "a merged table is the model's for shuffled lines, and keeps the total" with scenarios {
+  set_time_limit(120s)
+  with_tool(() => {
+    var rng = random.new(5), rows_saved = 0
+    for _ in 0..300 {
+      var log = random_log(edit rng)
+      for edit view in log.views { view.page = random_address(edit rng) }
+      (minutes, run) = (1 + rng.below(6), 3 + rng.below(2))
+      rows = expected_merged_rows(expected_outcome(log, 1m * minutes, run), 1m * minutes)
+      var lines: List<Text> = json_lines(log).lines().map(line => copy line)
+      rng.shuffle(edit lines)
+      (options, input) = ("--by page --pause {minutes}m --robot-run {run}", lines.join("\n"))
+
+      merged = run_command("{options} --merge-pages", input: input)
+      expect merged == printed_table("page", rows.map(row => row[..]))
+
+      apart = run_command(options, input: input)
+      expect merged.stdout.lines().last() == apart.stdout.lines().last()
+      rows_saved += apart.stdout.count("\n") - merged.stdout.count("\n")
+    }
+
+    expect rows_saved > 1000
   })
 }
 

@@ -44,6 +44,13 @@ pub fn random_log(edit rng: random.Rng) -> Events {
   log
 }
 
+// One of many ways to write a few pages, or something that's nearly one of them.
+pub fn random_address(edit rng: random.Rng) -> Text {
+  stem = ["", "/a", "/A", "/a", "/B", "/b", "//a", "/é", "/É"][rng.below(9)]
+  ending = ["", "", "?", "?ad=/1#b", "#Top?x/"][rng.below(5)]
+  "{stem}{"/".repeat(rng.below(3))}{ending}"
+}
+
 // Writes the events as the command reads them. Their texts must need no escapes.
 pub fn json_lines(log: Events) -> Text {
   views = log.views.map(view => {

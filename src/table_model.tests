@@ -50,6 +50,28 @@ pub fn expected_rows(outcome: Outcome, pause: Duration, offset: Duration?) -> Li
     + ["total {fields(outcome, pause, _ => true)}"]
 }
 
+// The same for --merge-pages.
+pub fn expected_merged_rows(outcome: Outcome, pause: Duration) -> List<Text> {
+  views = outcome.sessions.flatten().map(placed => placed.view) + outcome.robots.flatten()
+  var names = List<Text>()
+  for view in views.sorted_by(each => (each.time, each.cookie[..], each.page[..])) {
+    if not names.any(name => is_on(view, name)) { names.push(path(view)) }
+  }
+
+  names.sort()
+  names.sort_by(name => -outcome.sessions.count(session => is_on(session[0].view, name)))
+  names.map(name => "{name} {fields(outcome, pause, view => is_on(view, name))}")
+    + ["total {fields(outcome, pause, _ => true)}"]
+}
+
+fn path(view: View) -> Str { view.page.cut('?').0.cut('#').0 }
+
+// Slashes are added to the shorter path, until the two can be compared.
+fn is_on(view: View, name: Str) -> Bool {
+  width = max(path(view).size, name.size)
+  path(view).pad_end(width, '/').equals_no_case_ascii(name.pad_end(width, '/'))
+}
+
 fn label(view: View, offset: Duration?) -> Text {
   if offset is some(ahead) { "{view.time + ahead}"[..10] } else { view.page }
 }

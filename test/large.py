@@ -136,9 +136,28 @@ def check_table(options, label, order):
         assert fields == [name] + [str(counts[column]) for column in header[1:]], (fields, counts)
 
 
+def check_pages(*options):
+    check_table(
+        ["--by", "page", *options], lambda key: key[2], lambda row: (-row[1]["visits"], row[0])
+    )
+
+
 def date_in_kolkata(key):
     return str((datetime.fromisoformat(key[0]) + timedelta(hours=5.5)).date())
 
 
-check_table(["--by", "page"], lambda key: key[2], lambda row: (-row[1]["visits"], row[0]))
+check_pages()
 check_table(["--by", "day", "--zone", "Asia/Kolkata"], date_in_kolkata, lambda row: row[0])
+
+# Every view gets an address of its own, and only a page's earliest views keep its spelling. Merging
+# then has to give the same table as before.
+earliest = {}
+for time, _, page in sorted(views):
+    earliest.setdefault(page, time)
+for number, item in enumerate(map(json.loads, lines)):
+    if item["type"] == "view":
+        page = item["page"]
+        if item["time"] != earliest[page]:
+            page = rng.choice([page.upper(), page.title()]) + "/" * rng.randrange(3)
+        lines[number] = json.dumps({**item, "page": f"{page}{rng.choice('?#')}ad={number}"})
+check_pages("--merge-pages")
