@@ -59,20 +59,73 @@ spec fn add_up_to(rows: [Row], total: Counts) -> Bool {
     and rows.sum(row => row.counts.robot_views) == total.robot_views
 }
 
+spec fn is_earlier_in(row: Row, view: View, other: View) -> Bool {
+  key_of(view, :merged_page) == row.key(:merged_page) and view.time_order() < other.time_order()
+}
+
+// The merged row's name is this view's path, and it has no earlier view.
+spec fn names_row(first: View, row: Row, report: Report) -> Bool {
+  row.label == :page(pages.path_of(first.page))
+    and not marks.has_view(report, view => is_earlier_in(row, view, first))
+}
+
+spec fn is_named_by_first(row: Row, report: Report) -> Bool {
+  marks.has_view(report, view => names_row(view, row, report))
+}
+
 // The earliest view names the row. If the first line did, shuffling the log could change a table.
 fn merged_label(views: [MarkedView]) -> Label {
+  claim is_first_path(result, views)
+
   first = views.min_by(each => each.view.time_order()) else panic("a row has a view")
   :page(pages.path_of(first.view.page))
 }
 
+fn count_row(key: Label, views: [MarkedView], grouping: Grouping) -> Row {
+  proved require views.size > 0, every each in views { key_of(each.view, grouping) == key }
+
+  claim result.key(grouping) == key and result.counts.are_of(views)
+  claim if grouping is :merged_page { is_first_path(result.label, views) }
+
+  Row {
+    label: if grouping is :merged_page { merged_label(views) } else { key },
+    counts: counts.count(views),
+  }
+}
+
 fn count_rows(views: [MarkedView], grouping: Grouping) -> List<Row> {
   claim are_rows_of(result, views, grouping)
+  claim if grouping is :merged_page { have_first_paths(result, views) }
 
   groups = views.group_by(each => key_of(each.view, grouping))
-  groups.map((key, group) => Row {
-    label: if grouping is :merged_page { merged_label(group) } else { key },
-    counts: counts.count(group),
-  })
+  prove every key, group in groups {
+    identical(group, views.filter(each => key_of(each.view, grouping) == key))
+  }
+
+  var rows = List<Row>()
+  rows.reserve(groups.size)
+  for key, group in groups {
+    invariant rows.all_distinct(each => each.key(grouping))
+    invariant every done in rows { not _rest.has(done.key(grouping)) }
+    invariant every each in views {
+      _rest.has(key_of(each.view, grouping))
+        or any done in rows { done.key(grouping) == key_of(each.view, grouping) }
+    }
+
+    invariant every done in rows {
+      done.counts.are_of(views.filter(each => key_of(each.view, grouping) == done.key(grouping)))
+    }
+
+    invariant if grouping is :merged_page { have_first_paths(rows, views) }
+
+    row = count_row(key, group, grouping)
+    prove identical(group, views.filter(each => key_of(each.view, grouping) == key))
+    prove if grouping is :merged_page { identical(group, merged_into(row, views)) }
+    prove if grouping is :merged_page { is_first_path(row.label, merged_into(row, views)) }
+    rows.push(row)
+  }
+
+  rows
 }
 
 // `pause` is the one that the report was stitched with.
@@ -101,6 +154,11 @@ pub fn tabulate(report: Report, pause: Pause, grouping: Grouping) -> Table {
   claim if succeeds { result.rows.all_distinct(row => row.key(grouping)) }
   claim if succeeds { add_up_to(result.rows, result.total) }
 
+  // A merged row has the spelling of its first view.
+  claim if succeeds and grouping is :merged_page {
+    every row in result.rows { is_named_by_first(row, report) }
+  }
+
   views = marks.mark(report, pause)
   if grouping is :day(clocks) {
     proof marks.have_the_same_views(views, report, view => not days.has_date(view.time, clocks))
@@ -123,6 +181,12 @@ pub fn tabulate(report: Report, pause: Pause, grouping: Grouping) -> Table {
     )
   }
 
+  prove every row in rows {
+    if grouping is :merged_page { is_named_by_first(row, report) }
+  } by {
+    if grouping is :merged_page { name_is_true(row, views, report) }
+  }
+
   rows.sort_by(row => row.order())
   Table { grouping, rows, total }
 }
@@ -137,4 +201,12 @@ pub proof fn order_is_ignored(a: Events, b: Events, rules: Rules, grouping: Grou
   }
 
   stitch.order_is_ignored(a, b, rules)
+}
+
+// Merging pages doesn't change the total.
+pub proof fn merging_keeps_the_total(report: Report, pause: Pause) {
+  claim if tabulate(report, pause, :page) returns apart
+      and tabulate(report, pause, :merged_page) returns merged {
+    merged.total == apart.total
+  }
 }

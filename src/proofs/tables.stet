@@ -72,3 +72,35 @@ proof fn rows_add_up(rows: [Row], total: Counts, views: [MarkedView], grouping: 
   column_adds_up(rows, views, grouping, row => row.counts.views, each => not each.is_robot)
   column_adds_up(rows, views, grouping, row => row.counts.robot_views, each => each.is_robot)
 }
+
+spec fn is_first_path(label: Label, views: [MarkedView]) -> Bool {
+  any first in views {
+    label == :page(pages.path_of(first.view.page))
+      and every each in views { not (each.view.time_order() < first.view.time_order()) }
+  }
+}
+
+spec fn merged_into(row: Row, views: [MarkedView]) -> [MarkedView] {
+  views.filter(each => key_of(each.view, :merged_page) == row.key(:merged_page))
+}
+
+spec fn have_first_paths(rows: [Row], views: [MarkedView]) -> Bool {
+  every row in rows { is_first_path(row.label, merged_into(row, views)) }
+}
+
+proof fn name_is_true(row: Row, views: [MarkedView], report: Report) {
+  require marks.are_of(views, report), is_first_path(row.label, merged_into(row, views))
+
+  claim is_named_by_first(row, report)
+
+  prove any each in views { names_row(each.view, row, report) } by {
+    prove every first in merged_into(row, views) {
+      marks.has_view(report, view => is_earlier_in(row, view, first.view))
+        == any each in views { is_earlier_in(row, each.view, first.view) }
+    } by {
+      marks.have_the_same_views(views, report, view => is_earlier_in(row, view, first.view))
+    }
+  }
+
+  marks.have_the_same_views(views, report, view => names_row(view, row, report))
+}
