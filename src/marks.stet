@@ -64,6 +64,7 @@ fn mark_cookie_visits(edit views: [MarkedView], pause: Pause) {
       at == 0 or is_new_cookie_visit(views[at - 1].view, views[at].view, pause)
   }
 
+  // The views are in order, so the one just before stands for all those before it.
   proof neighbors_decide(views, pause)
 }
 
