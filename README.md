@@ -47,6 +47,7 @@ It reads the files that you name as one log, or else standard input.
 | `--json` | | Print a line of JSON for each session and each robot, which lists all of its views. With `--by`, print one for each row |
 | `--by day`, `--by page` | | Print a table of totals in place of the sessions and robots |
 | `--zone NAME` | UTC | With `--by day`, take dates from the clocks of this IANA zone, such as `Europe/Berlin` |
+| `--merge-pages` | | With `--by page`, give a page one row, however its address was written |
 
 It exits with 1 for an invalid line, which it names, and with 2 for a wrong option or a file that it
 can't read. With `--zone`, it also exits with 1 for a view whose date there is outside the years 0 to
@@ -113,6 +114,25 @@ null for `-`.
 
 The zones' rules are built into the program. If a country changes its clocks, build it again with a
 newer Stet.
+
+### One row for a page
+
+    tmp/visits --by page --merge-pages sample.jsonl
+
+counts addresses such as `/Shoes?gclid=1`, `/shoes/#sizes` and `/SHOES` in one row.
+
+- A page's *path* is all that comes before its first `?` or `#`, and may be empty. Two views share a
+  row when their paths differ only in the case of the letters A to Z, in slashes at the end, or in both.
+  So `/`, `/?ad=1` and `?ad=1` share one, and so do `/item?id=1` and `/item?id=2`. Nothing else is
+  merged or decoded: `/é` and `/É` stay apart, as do `/a` and `/%61`.
+- A row is named by the path of its first view, just as it's written, even if that's a robot's. The
+  first is the earliest, whichever line or file it's in. Views at one instant go by cookie, and then by
+  their whole page. Rows go by most `visits`, and then by the UTF-8 bytes of their names.
+- Every column keeps its definition, so an account counts once in a row, and the mean is over all of
+  the row's sessions.
+
+Only the rows change. The sessions, robots, cookie visits and `total` are the same, and two views of
+one page still aren't a bounce. Without `--by page`, the option is refused with exit code 2.
 
 ## Input
 
@@ -183,7 +203,8 @@ A log can't settle these, so the rules have to guess.
 
 The proofs cover two steps. `stitch`, in src/stitch.stet, goes from the events that were read to the
 sessions and robots that are handed to the printer. `tabulate`, in src/tables.stet, goes from those to
-a table's rows. They hold for every log, `--pause`, `--robot-run`, `--by` and `--zone`.
+a table's rows. They hold for every log, `--pause`, `--robot-run`, `--by` and `--zone`, with or
+without `--merge-pages`.
 
 **The whole log**
 - Stitching always ends, and never crashes unless memory runs out.
@@ -232,15 +253,19 @@ a table's rows. They hold for every log, `--pause`, `--robot-run`, `--by` and `-
 - No day or page has two rows, and the rows' `visits`, `views` and `robot_views` add up to the total's.
   So no session or view is left out, or counted twice.
 - The order of the events doesn't change a table.
+- With `--merge-pages`, two views share a row exactly when their paths differ only in the case of A to
+  Z or in slashes at the end. A row's name is the path of its earliest view, and the total is the same
+  as without the option.
 
 These are only tested:
 - Reading the lines and the options, printing both reports, and the exit codes. The whole `--json`
   output is compared with a plain model's on 300 random logs, and each reason's wording has an example.
 - The order of views and sessions that tie at one instant, where one robot ends and the next begins,
   and the robots' order and durations. The model checks these too.
-- Printing a table, its `accounts`, which row a view belongs in, the rows' order, and that none is
-  empty. Whole tables are compared with a plain model's on 300 random logs: by page, by day in UTC and
-  by day in a zone. Daylight saving and the JSON form have examples.
+- Printing a table, its `accounts` and the rows' order. Without `--merge-pages`, also which row a view
+  belongs in, and that none is empty. Whole tables are compared with a plain model's on 300 random
+  logs: by page, by merged page, by day in UTC and by day in a zone. Daylight saving and the JSON form
+  have examples.
 - That the built program recovers the true visits from a made-up log of 160,000 lines, prints the
   same when it's shuffled, and gives the true tables.
 
