@@ -217,21 +217,25 @@ without `--merge-pages`.
 - Each robot's views are from one cookie.
 
 **Who held the cookie**
-- Every view in a session has the holder and the reason that the table above gives it.
-  src/evidence.stet states that table exactly, and it allows just one answer for each view.
-- A join rests on a sign-in or sign-out of that account on the view's cookie, with no other at a time
-  between the two, except that a sign-in outlasts other people's sign-outs.
-- Browsing that isn't a robot's is joined to a later sign-in in its sitting, unless another account
-  is seen in that sitting by then. A view is only `contested` if two accounts are seen in its sitting.
-- Whoever signs in gets the sitting's views, robots' aside, until they sign out or there's another
-  sign-in, unless two accounts signed in at that instant. If someone else signs out later in the
-  sitting, a view may be `contested` instead, but it never goes to another account.
+
+These rules leave out robots' views and late sign-outs, and each is about one cookie. An account is
+*seen* when it signs in or out.
+- Every view has the holder and the reason that the table of reasons gives it, and that table allows
+  just one answer. src/evidence.stet states it exactly.
+- A join rests on a sign-in or sign-out of that account. Nobody signs in or out between that and the
+  view, except that a sign-in outlasts other people's sign-outs.
+- Browsing is joined to a later sign-in in its sitting, unless another account is seen in that sitting
+  before the sign-in or at its instant.
+- A view is only `contested` if two accounts are seen in its sitting.
+- Whoever signs in gets the rest of the sitting's views, until they sign out or there's another
+  sign-in. This doesn't hold if two accounts signed in at that instant. And if someone else signs out
+  later in the sitting, a view may be `contested`, but it never goes to another account.
+- Whoever signs in and then out gets the views from their sign-in until 5 seconds after their sign-out,
+  as far as those are in the sign-out's sitting. This assumes no other sign-in or sign-out in all that
+  time, so someone who signs in during the 5 seconds takes over.
+- An account that has signed out, and not back in, gets no view more than 5 seconds after its last
+  sign-out, unless it's seen again later in that view's sitting. That holds even if it signed out late.
 - On a cookie that two accounts use, no join reaches across a long pause.
-- An account that has signed out, and not back in, gets no view on that cookie more than 5 seconds
-  after its last sign-out, unless it's seen there again later in the view's sitting. That holds even
-  if it signed out late.
-- Whoever signs in and then out, with no other sign-in or sign-out meanwhile, gets the views in the
-  sign-out's sitting, robots' aside, from their sign-in until 5 seconds after their sign-out.
 
 **Sessions**
 - A session is one person's. Its views are all joined to one account, or else are all anonymous and
@@ -246,12 +250,12 @@ without `--merge-pages`.
 - Making one never crashes unless memory runs out, and is refused exactly when a view's date in the
   zone is out of range. Working out a date, and whether it's in range, is only tested.
 - In every row and in the total, `visits` = `by_cookie` − `less_robots` − `less_joined` + `plus_split`.
-  Cookie visits are found to begin just where they should. That each of those four columns counts the
-  right ones is only tested.
+  That each of those four numbers is right by itself is only tested.
 - `visits`, `anonymous`, `bounces`, `mean_seconds`, `exits`, `views` and `robot_views` are what the
   report's sessions and robots give for that row, or for the whole log in the total.
 - No day or page has two rows, and the rows' `visits`, `views` and `robot_views` add up to the total's.
-  So no session or view is left out, or counted twice.
+  So no session or view is left out, or counted twice. That it's in the right row is only tested,
+  except with `--merge-pages`.
 - The order of the events doesn't change a table.
 - With `--merge-pages`, two views share a row exactly when their paths differ only in the case of A to
   Z or in slashes at the end. A row's name is the path of its earliest view, and the total is the same
@@ -260,12 +264,12 @@ without `--merge-pages`.
 These are only tested:
 - Reading the lines and the options, printing both reports, and the exit codes. The whole `--json`
   output is compared with a plain model's on 300 random logs, and each reason's wording has an example.
-- The order of views and sessions that tie at one instant, where one robot ends and the next begins,
-  and the robots' order and durations. The model checks these too.
-- Printing a table, its `accounts` and the rows' order. Without `--merge-pages`, also which row a view
-  belongs in, and that none is empty. Whole tables are compared with a plain model's on 300 random
-  logs: by page, by merged page, by day in UTC and by day in a zone. Daylight saving and the JSON form
-  have examples.
+- The order of views and sessions at one instant, and so which of those views is an entry or an exit,
+  or names a merged row. The models check this too.
+- Where one robot ends and the next begins, and the robots' order and durations, also by the model.
+- Printing a table, its `accounts` column, the rows' order, and that no row is empty. Whole tables are
+  compared with a plain model's on 300 random logs: by page, by merged page, by day in UTC and by day
+  in a zone. Daylight saving and the JSON form have examples.
 - That the built program recovers the true visits from a made-up log of 160,000 lines, prints the
   same when it's shuffled, and gives the true tables.
 
