@@ -267,8 +267,8 @@ pub proof fn shared_cookie_joins_stay_in_sitting(
 }
 
 // An account that has signed out, and not back in, is given no view on that cookie more than 5
-// seconds later, unless it's seen there again later in the view's sitting. That holds even if the
-// sign-out was late, and so was ignored.
+// seconds later, unless it signs in there later in the view's sitting. That holds however often it
+// signs out again, and even if the sign-out was late or a repeat, and so was ignored.
 pub proof fn sign_out_ends_hold(
   held: HeldView,
   sign_out: Sign,
@@ -287,7 +287,7 @@ pub proof fn sign_out_ends_hold(
     if own.cookie == view.cookie and own.account == sign_out.account {
       if own.is_in and own.time <= view.time {
         own.time < sign_out.time
-      } else {
+      } else if own.is_in or own.time <= sign_out.time {
         view.time - own.time > 5s or not trail.is_near(own, view.time)
       }
     }

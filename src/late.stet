@@ -23,6 +23,23 @@ pub spec fn is_late(sign: Sign, signs: [Sign]) -> Bool {
     }
 }
 
+// The sign is a sign-out. Before its instant, its account has signed out on its cookie, and hasn't
+// signed in there at or after that earlier sign-out's instant.
+pub spec fn is_repeat(sign: Sign, signs: [Sign]) -> Bool {
+  opaque
+  not sign.is_in and any first in signs { repeats(sign, first, signs) }
+}
+
+spec fn repeats(sign: Sign, first: Sign, signs: [Sign]) -> Bool {
+  not first.is_in
+    and first.cookie == sign.cookie
+    and first.account == sign.account
+    and first.time < sign.time
+    and every own in signs {
+      if is_earlier_sign_in(own, sign) and own.account == sign.account { own.time < first.time }
+    }
+}
+
 // The signs that count, which are all but the late sign-outs.
 pub spec fn counted(signs: [Sign]) -> [Sign] {
   claim every sign in signs {

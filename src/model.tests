@@ -34,6 +34,15 @@ pub fn is_late(sign: Sign, signs: [Sign]) -> Bool {
   earlier.any(other => other.account != sign.account and other.time > own)
 }
 
+pub fn is_repeat(sign: Sign, signs: [Sign]) -> Bool {
+  own = signs.filter(other => {
+    other.cookie == sign.cookie and other.account == sign.account and other.time < sign.time
+  })
+
+  not sign.is_in
+    and own.any(out => not out.is_in and not own.any(back => back.is_in and back.time >= out.time))
+}
+
 fn joined(view: View, reason: Str, sign: Sign) -> Placed {
   Placed { view, account: sign.account, reason, evidence_time: sign.time }
 }
@@ -94,7 +103,7 @@ fn is_same_person(earlier: Placed, later: Placed, signs: [Sign]) -> Bool {
 
 pub fn expected_outcome(log: Events, pause: Duration, run: Int) -> Outcome {
   human = log.views.filter(view => not is_robot(view, log.views, run))
-  signs = log.signs.filter(sign => not is_late(sign, log.signs))
+  signs = log.signs.filter(sign => not is_late(sign, log.signs) and not is_repeat(sign, log.signs))
   var sessions = List<List<Placed>>()
   for view in human.sorted_by(view => (view.time, view.cookie, view.page)) {
     placed = place(view, human, signs, pause)

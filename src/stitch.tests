@@ -101,6 +101,21 @@ test "adding a late sign-out to a random log changes nothing" {
   expect late_count > 20
 }
 
+test "adding a repeat sign-out to a random log changes nothing" {
+  var rng = random.new(6), not_late_count = 0
+  for _ in 0..1000 {
+    log = random_log(edit rng)
+    rules = Rules { pause: 1m * (1 + rng.below(6)), robot_run: 3 }
+    known = rng.choice(log.signs) else continue
+    added = Sign { ..known, is_in: false, time: Moment.epoch() + 1m * rng.below(24) }
+    if not model.is_repeat(added, log.signs) { continue }
+    expect stitch(Events { ..log, signs: log.signs + [added] }, rules) == stitch(log, rules)
+    if not model.is_late(added, log.signs) { not_late_count += 1 }
+  }
+
+  expect not_late_count > 50
+}
+
 test "any log at all matches the model" (log: Events, pause: Pause) {
   expect outcome(stitch(log, Rules { pause, robot_run: 3 })) == expected_outcome(log, pause, 3)
 }
