@@ -2,7 +2,7 @@
 // Nothing here depends on the order of events, or calls the code that it judges.
 import ./events { Id, Sign, View }
 import ./holders { HeldView, Holder }
-import ./late { counted }
+import ./stale { counted }
 import ./pauses { Pause, in_one_sitting }
 
 part proofs/evidence
@@ -295,7 +295,7 @@ pub proof fn sign_out_ends_hold(
 
   claim held.visitor() != :account(sign_out.account)
 
-  if late.is_late(sign_out, all_signs) {
+  if stale.is_late(sign_out, all_signs) {
     prove any other in trail.signs {
       other.is_in
         and other.account != sign_out.account

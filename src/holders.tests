@@ -1,11 +1,11 @@
-import ./late { remove_late }
+import ./stale { remove_stale }
 import ./samples { on_cookie }
 
 // Says who held the cookie at each view in a story, and why.
 fn holders(story: Str) -> Text {
   log = on_cookie("c", story)
   var signs = log.signs.sorted()
-  remove_late(edit signs)
+  remove_stale(edit signs)
   attribute(log.views.sorted(), signs, 30m)
     .map(held => match held.holder {
       :known(reason, evidence) => "{evidence.account} {reason.name}"

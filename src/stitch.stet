@@ -2,7 +2,7 @@
 import ./events { Events, Sign, View }
 import ./evidence { have_same_items, is_justified }
 import ./holders { is_same_person }
-import ./late { counted, is_late, is_repeat }
+import ./stale { counted, is_late, is_repeat }
 import ./pauses { Pause }
 import ./robots { Robot, RunLength, has_rhythm }
 import ./sessions { Session }
@@ -121,8 +121,8 @@ pub fn stitch(take log: Events, rules: Rules) -> Report {
   // A log has only one sorted order, so the order of its lines is forgotten here.
   log.views.sort()
   log.signs.sort()
-  proof late.order_is_ignored(log.signs, old log.signs)
-  late.remove_late(edit log.signs)
+  proof stale.order_is_ignored(log.signs, old log.signs)
+  stale.remove_stale(edit log.signs)
   proof robots.rhythm_ignores_order(log.views, old log.views, rules.robot_run)
   report = stitch_sorted(log.views, log.signs, rules)
 
@@ -157,9 +157,9 @@ pub proof fn stale_sign_out_is_ignored(a: Events, b: Events, added: Sign, rules:
   claim if stitch(a, rules) returns first and stitch(b, rules) returns second { first == second }
 
   // The report is made from the sorted views and the sorted signs that count.
-  late.adding_one_is_ignored(a.signs, added)
-  late.order_is_ignored(a.signs + [added], b.signs)
-  late.sorting_keeps_them_equal(a.signs, b.signs)
+  stale.adding_one_is_ignored(a.signs, added)
+  stale.order_is_ignored(a.signs + [added], b.signs)
+  stale.sorting_keeps_them_equal(a.signs, b.signs)
   prove identical(a.views.sorted(), b.views.sorted())
   prove identical(counted(a.signs.sorted()), counted(b.signs.sorted()))
 }

@@ -1,5 +1,5 @@
-// The lemmas behind the claims in late.stet.
-part of late
+// The lemmas behind the claims in stale.stet.
+part of stale
 
 // These are the last sign-ins before this position, on the cookie of the sign that precedes it.
 spec fn are_last_sign_ins(by_account: Map<Id, Size>, latest: Int, signs: [Sign], end: Int) -> Bool {

@@ -1,8 +1,8 @@
-// Late sign-outs. A server may log one when a sign-in expires, long after someone else has taken
-// over the computer, so it says nothing about who was there.
+// Stale sign-outs, which are late or repeats. A server may log one long after someone else has
+// taken over the computer, or its account has signed out, so it says nothing about who was there.
 import ./events { Id, Sign }
 
-part proofs/late
+part proofs/stale
 
 spec fn is_earlier_sign_in(earlier: Sign, sign: Sign) -> Bool {
   earlier.is_in and earlier.cookie == sign.cookie and earlier.time < sign.time
@@ -80,7 +80,7 @@ fn find_late(signs: [Sign]) -> Set<Sign> {
   found
 }
 
-pub fn remove_late(edit signs: List<Sign>) {
+pub fn remove_stale(edit signs: List<Sign>) {
   proved require signs.is_sorted()
 
   claim identical(signs, counted(old signs))
