@@ -18,8 +18,8 @@ README.md gives the cases that a log can't settle, under Limits.
 5. A person's activity is cut at every long pause, and nowhere else, whatever devices they use.
 6. Only traffic with a regular rhythm is set aside as a robot's.
 7. An account that has signed out, and not back in, gets no view on that cookie more than 5 seconds
-   later, unless it's seen there again later in that view's sitting.
-8. Adding a late sign-out to a log never changes the report.
+   later, unless it signs in there later in that view's sitting.
+8. Adding a late or a repeat sign-out to a log never changes a report or a table.
 9. In every row of a table, `visits` = `by_cookie` − `less_robots` − `less_joined` + `plus_split`,
    with each counted by its own definition.
 10. Each session is in the `visits` of exactly one day or page, and each page view is counted in
@@ -29,15 +29,14 @@ README.md gives the cases that a log can't settle, under Limits.
     and without it.
 
 ## Other rules
-- If an account signs out twice, the second has a landing page of its own, unless it's late.
 - A sign-out at the very instant of the next person's sign-in isn't late. If two accounts sign
   in at one instant, neither's sign-in makes the other's sign-out late.
 - At one instant on a cookie, sign-outs come first, then sign-ins, then views.
 - Views at one instant are ordered by cookie and then by page, which settles entry and exit pages,
   and which view names a merged row. That's the whole page as it's written, even with `--merge-pages`.
 - A repeated view line is another view. A repeated sign-in or sign-out line changes nothing.
-- A sign-in, or a sign-out that isn't late, keeps a sitting going, but only views keep a session
-  going, or make one.
+- A sign-in, or a sign-out that isn't late or a repeat, keeps a sitting going, but only views keep a
+  session going, or make one.
 - Cookies, accounts and pages are strings, compared exactly. A cookie or an account can't be empty or
   hold U+FFFD, the mark of damaged text. Blank lines are skipped.
 - A view has no account, so an `account` field on its line is ignored, even if it's a stand-in.

@@ -155,8 +155,12 @@ cookie's other views are kept.
 
 **Late sign-outs.** A server may log Ann's sign-out when her sign-in expires, after Bob has taken
 over. A sign-out is *late* if, on its cookie and before its instant, its account has signed in, and
-another account has signed in after the last of those sign-ins. Its line must be valid, but it's
-otherwise ignored, and "sign-out" below means any other.
+another account has signed in after the last of those sign-ins.
+
+**Repeat sign-outs.** A server may also log Ann's sign-out again, after she has left. A sign-out is a
+*repeat* if, on its cookie and before its instant, its account has signed out, even late, and hasn't
+signed in at or after that earlier sign-out's instant. The line of a late or a repeat sign-out must be
+valid, but it's otherwise ignored, and "sign-out" below means any other.
 
 **Who held the cookie.** A *sitting* is a run of the remaining events on one cookie with no long
 pause. Each view gets the first reason that fits. `--json` gives the reason's name, and for a join,
@@ -209,8 +213,8 @@ without `--merge-pages`.
 **The whole log**
 - Stitching always ends, and never crashes unless memory runs out.
 - Every page view is in exactly one session or in the robot list, and none is made up.
-- The order of the events doesn't change the result, and nor does adding a late sign-out. Every
-  other sign-in and sign-out counts.
+- The order of the events doesn't change the result, and nor does adding a late or a repeat sign-out.
+  Every other sign-in and sign-out counts.
 
 **Robots**
 - A view is set aside exactly when it's in an evenly spaced run, as described above.
@@ -218,8 +222,8 @@ without `--merge-pages`.
 
 **Who held the cookie**
 
-These rules leave out robots' views and late sign-outs, and each is about one cookie. An account is
-*seen* when it signs in or out.
+These rules leave out robots' views and late or repeat sign-outs, and each is about one cookie. An
+account is *seen* when it signs in or out.
 - Every view has the holder and the reason that the table of reasons gives it, and that table allows
   just one answer. src/evidence.stet states it exactly.
 - A join rests on a sign-in or sign-out of that account. Nobody signs in or out between that and the
@@ -233,8 +237,9 @@ These rules leave out robots' views and late sign-outs, and each is about one co
 - Whoever signs in and then out gets the views from their sign-in until 5 seconds after their sign-out,
   as far as those are in the sign-out's sitting. This assumes no other sign-in or sign-out in all that
   time, so someone who signs in during the 5 seconds takes over.
-- An account that has signed out, and not back in, gets no view more than 5 seconds after its last
-  sign-out, unless it's seen again later in that view's sitting. That holds even if it signed out late.
+- An account that has signed out, and not back in, gets no view more than 5 seconds later, unless it
+  signs in later in that view's sitting. That holds even if it signed out late, and however often it
+  signs out again.
 - On a cookie that two accounts use, no join reaches across a long pause.
 
 **Sessions**
@@ -270,7 +275,7 @@ These are only tested:
 - Printing a table, its `accounts` column, the rows' order, and that no row is empty. Whole tables are
   compared with a plain model's on 300 random logs: by page, by merged page, by day in UTC and by day
   in a zone. Daylight saving and the JSON form have examples.
-- That the built program recovers the true visits from a made-up log of 160,000 lines, prints the
+- That the built program recovers the true visits from a made-up log of 170,000 lines, prints the
   same when it's shuffled, and gives the true tables.
 
 These are checked as the input is read: that a cookie or an account isn't empty, damaged or one of

@@ -295,21 +295,16 @@ pub proof fn sign_out_ends_hold(
 
   claim held.visitor() != :account(sign_out.account)
 
-  if stale.is_late(sign_out, all_signs) {
-    prove any other in trail.signs {
-      other.is_in
-        and other.account != sign_out.account
-        and other.time < sign_out.time
-        and every own in trail.signs {
-          if own.is_in and own.account == sign_out.account and own.time <= view.time {
-            own.time < other.time
-          }
-        }
-    }
+  stale.hold_is_ended(sign_out, all_signs)
+  prove any sign in trail.signs { stale.ends_hold(sign, sign_out, trail.signs) }
 
-    prove trail.is_shared()
-  } else {
-    prove trail.signs.has(sign_out)
+  // The account's later sign-outs only count once it has signed back in, which is after the view.
+  prove every own in trail.signs {
+    if not own.is_in and own.account == sign_out.account and own.time > sign_out.time {
+      any back in trail.signs { view.time < back.time < own.time }
+    }
+  } by {
+    prove own.is_in or not stale.repeats(own, sign_out, all_signs)
   }
 }
 

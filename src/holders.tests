@@ -74,7 +74,8 @@ test "only the cookie's last sign has a landing page" {
   expect holders("0-ann 0:01-bob 0:02/") == "bob after_sign_out"
   expect holders("0-ann 0:01+bob 0:02/") == "bob signed_in"
   expect holders("0-ann 0+bob 0/") == "bob signed_in"
-  expect holders("0-ann 0-ann 0:01/ 1-ann 1:01/") == "ann after_sign_out, ann after_sign_out"
+  expect holders("0-ann 0-ann 0:01/ 1-ann 1:01/") == "ann after_sign_out, signed_out"
+  expect holders("0-ann 0:01/ 0:30+ann 1-ann 1:01/") == "ann after_sign_out, ann after_sign_out"
 }
 
 test "a landing page is within 5 seconds to the microsecond, and in the sign-out's sitting" {
@@ -93,7 +94,8 @@ test "a second account's sign-out contests a view, however the two names sort" {
 test "a sign-in outlasts someone else's sign-out" {
   expect holders("0+cy 1+bob 2-ann 3/") == "bob signed_in"
   expect holders("0+cy 1+bob 2-ann 3/ 4+ann") == "bob signed_in"
-  expect holders("0+cy 1+bob 2-ann 3/ 4-ann") == "contested"
+  expect holders("0+cy 1+bob 2-ann 3/ 4-ann") == "bob signed_in"
+  expect holders("0+cy 1+bob 2-ann 3/ 4-di") == "contested"
 }
 
 test "a late sign-out contests nothing, is no evidence and keeps no sitting going" {

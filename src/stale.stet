@@ -30,7 +30,7 @@ pub spec fn is_repeat(sign: Sign, signs: [Sign]) -> Bool {
   not sign.is_in and any first in signs { repeats(sign, first, signs) }
 }
 
-spec fn repeats(sign: Sign, first: Sign, signs: [Sign]) -> Bool {
+pub spec fn repeats(sign: Sign, first: Sign, signs: [Sign]) -> Bool {
   not first.is_in
     and first.cookie == sign.cookie
     and first.account == sign.account
@@ -40,13 +40,17 @@ spec fn repeats(sign: Sign, first: Sign, signs: [Sign]) -> Bool {
     }
 }
 
-// The signs that count, which are all but the late sign-outs.
+pub spec fn is_stale(sign: Sign, signs: [Sign]) -> Bool {
+  is_late(sign, signs) or is_repeat(sign, signs)
+}
+
+// The signs that count, which are all but the stale sign-outs.
 pub spec fn counted(signs: [Sign]) -> [Sign] {
   claim every sign in signs {
     if sign.is_in { result.has(sign) }
   }
 
-  signs.filter(sign => not is_late(sign, signs))
+  signs.filter(sign => not is_stale(sign, signs))
 }
 
 fn find_late(signs: [Sign]) -> Set<Sign> {
@@ -80,12 +84,44 @@ fn find_late(signs: [Sign]) -> Set<Sign> {
   found
 }
 
+fn find_repeats(signs: [Sign]) -> Set<Sign> {
+  proved require signs.is_sorted()
+
+  claim every sign in signs { result.has(sign) == is_repeat(sign, signs) }
+
+  var found = Set<Sign>()
+  var signed_out = Map<Id, Size>()  // Where each account that's out of this cookie first left it.
+  for at, sign in signs {
+    invariant every each in found { is_repeat(each, signs) }
+    invariant every done in 0..at {
+      if is_repeat(signs[done], signs) { found.has(signs[done]) }
+    }
+
+    invariant are_first_sign_outs(signed_out, signs, at)
+
+    proof repeat_is_found(signed_out, signs, at)
+    if at > 0 and signs[at - 1].cookie != sign.cookie { signed_out.clear() }
+
+    // Sign-outs sort before sign-ins, so a sign-in undoes those at its own instant.
+    if sign.is_in {
+      signed_out.swap_remove(sign.account)
+    } else if signed_out.get(sign.account) is some(first) {
+      if signs[first].time < sign.time { found.add(sign) }
+    } else {
+      signed_out[sign.account] = at
+    }
+  }
+
+  found
+}
+
 pub fn remove_stale(edit signs: List<Sign>) {
   proved require signs.is_sorted()
 
   claim identical(signs, counted(old signs))
   claim signs.is_sorted()
 
-  found = find_late(signs)
-  signs.retain(sign => not found.has(sign))
+  late = find_late(signs)
+  repeated = find_repeats(signs)
+  signs.retain(sign => not late.has(sign) and not repeated.has(sign))
 }

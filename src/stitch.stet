@@ -2,7 +2,7 @@
 import ./events { Events, Sign, View }
 import ./evidence { have_same_items, is_justified }
 import ./holders { is_same_person }
-import ./stale { counted, is_late, is_repeat }
+import ./stale { counted, is_stale }
 import ./pauses { Pause }
 import ./robots { Robot, RunLength, has_rhythm }
 import ./sessions { Session }
@@ -151,7 +151,7 @@ pub proof fn order_is_ignored(a: Events, b: Events, rules: Rules) {
 
 // Adding a late or a repeat sign-out, anywhere in a log, doesn't change the report.
 pub proof fn stale_sign_out_is_ignored(a: Events, b: Events, added: Sign, rules: Rules) {
-  require is_late(added, a.signs) or is_repeat(added, a.signs)
+  require is_stale(added, a.signs)
   require is_permutation(a.views, b.views), is_permutation(a.signs + [added], b.signs)
 
   claim if stitch(a, rules) returns first and stitch(b, rules) returns second { first == second }

@@ -70,6 +70,13 @@ for customer in range(HOUSEHOLDS):
     for hour, cookie in [(0, f"desk{customer}"), (1.5, "library")]:
         visit(customer * 14400 + hour * 3600, f"customer{customer}", [cookie], signs_out=True)
 
+# The server logs each reader's sign-out again during the next visit. Their sign-ins aren't in the
+# log, so it isn't late.
+for reader in range(HOUSEHOLDS):
+    for second in [-3600, 300]:
+        event("sign_out", reader * 14400 + second, "archive", account=f"reader{reader}")
+    visit(reader * 14400, f"student{reader}", ["archive"])
+
 # The server logs each patient's sign-out when their sign-in expires, during the next one's visit.
 for patient in range(HOUSEHOLDS):
     visit(patient * 7200, f"patient{patient}", ["clinic"])
