@@ -95,6 +95,42 @@ test "a numeric time is refused, with the form that's needed" with scenarios {
   })
 }
 
+// The text as Latin-1 has it, with a single byte for each character.
+fn latin1(text: Str) -> List<u8> { text.char_list().map(char => u8(Int(char))) }
+
+test "a byte that isn't UTF-8 is ignored with its field, and is U+FFFD in a page" with scenarios {
+  input = latin1(
+    `{"type":"view","time":"2027-01-04T09:00:00Z","cookie":"pc","page":"/café","agent":"café"}`
+  )
+  options = each("", "--json", "--by page", "--by page --json", "--by page --merge-pages")
+  with_tool(() => {
+    result = run_command(options, input: input)
+    expect result.exit_code == 0 and result.stdout.contains("/caf\u{fffd}")
+    expect result
+      == run_command(options, input: view_line("2027-01-04T09:00:00Z", "pc", "/caf\u{fffd}"))
+  })
+}
+
+test "a byte that isn't UTF-8 in a cookie or an account stops the run" with scenarios {
+  (name, place) = each(("laptop", `line 1: "cookie"`), ("ann", `line 2: "account"`))
+  message = "visits: standard input, {place}: can't be empty or damaged\n"
+  with_tool(() => {
+    expect run_command("", input: latin1(laptop.replace(name, "rené")))
+      == CommandResult { exit_code: 1, stderr: message }
+  })
+}
+
+test "a file in UTF-16 is refused" with scenarios {
+  little = laptop.bytes.flat_map(byte => concat([[byte], [0]]))
+  big = laptop.bytes.flat_map(byte => concat([[0], [byte]]))
+  input = each(little, big, concat([[0xff, 0xfe], little]), concat([[0xfe, 0xff], big]))
+  with_tool(() => {
+    result = run_command("", input: input)
+    expect result.exit_code == 1 and result.stdout == ""
+    expect result.stderr.starts_with("visits: standard input, line 1: must be JSON")
+  })
+}
+
 test "a missing file stops the run" with scenarios {
   with_tool(() => {
     expect run_command("laptop x")
