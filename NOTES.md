@@ -27,6 +27,7 @@ README.md gives the cases that a log can't settle, under Limits.
 11. With `--merge-pages`, two views share a row exactly when their paths differ only in the case of
     A to Z, in slashes at the end, or in both. Only the rows change, so the total is the same with
     and without it.
+12. Bytes that aren't UTF-8, inside an ignored field's string, never change the answer.
 
 ## Other rules
 - A sign-out at the very instant of the next person's sign-in isn't late. If two accounts sign
@@ -39,6 +40,9 @@ README.md gives the cases that a log can't settle, under Limits.
   session going, or make one.
 - Cookies, accounts and pages are strings, compared exactly. A cookie or an account can't be empty or
   hold U+FFFD, the mark of damaged text. Blank lines are skipped.
+- A character that's cut short is read as one U+FFFD, and so is each other byte that isn't UTF-8. So
+  E9 E8 makes two. Outside a string, or inside a backslash escape, that's a syntax error. A syntax
+  error's position counts three bytes for each U+FFFD before it.
 - A view has no account, so an `account` field on its line is ignored, even if it's a stand-in.
 - Times are kept to the microsecond, must be in the years 0 to 9999, and are printed in UTC. A leap
   second is read as the second after it.

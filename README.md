@@ -147,6 +147,11 @@ A line is invalid if its cookie or account is empty, exactly `-`, or only spaces
 everyone who had it would be taken for one visitor. Other stand-ins, such as `null`, aren't
 recognized, so take those lines out first. Nothing is trimmed, and a page may be anything.
 
+Each sequence of bytes that isn't UTF-8 is read as U+FFFD (`�`), and so is half of a surrogate pair,
+such as `\ud83d`. In an ignored field's string that changes nothing, and in a cookie or an account it
+makes the line invalid. A page keeps it, so pages that differ only in damaged characters, including
+halves of surrogate pairs, can share a row. A file in UTF-16 is refused.
+
 ## How it decides
 
 **Robots.** A view is set aside if it's among ten in a row on one cookie whose gaps differ by no more
@@ -269,6 +274,7 @@ account is *seen* when it signs in or out.
 These are only tested:
 - Reading the lines and the options, printing both reports, and the exit codes. The whole `--json`
   output is compared with a plain model's on 300 random logs, and each reason's wording has an example.
+- That bytes which aren't UTF-8 change nothing in an ignored field, on thousands of short runs of them.
 - The order of views and sessions at one instant, and so which of those views is an entry or an exit,
   or names a merged row. The models check this too.
 - Where one robot ends and the next begins, and the robots' order and durations, also by the model.

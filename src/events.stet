@@ -36,7 +36,7 @@ fn SignLine.sign(take self, is_in: Bool) -> Sign {
   Sign { cookie: @cookie, time: @time, is_in, account: @account }
 }
 
-fn decode_line(line: [u8]) -> Line {
+fn decode_line(line: Str) -> Line {
   json.decode<Line>(line) catch e {
     // For a numeric time, the library tells the programmer to use another type.
     if "{e.reason}".contains("time.UnixSeconds") {
@@ -50,10 +50,10 @@ fn decode_line(line: [u8]) -> Line {
   }
 }
 
-// Adds the event on a line, unless the line is blank.
+// Adds the event on a line, unless the line is blank. Bytes that aren't UTF-8 are read as U+FFFD.
 pub fn Events.add_line(edit self, line: [u8]) {
   if line.trim().is_empty() { return }
-  match decode_line(line) {
+  match decode_line(line.utf8_lossy()) {
     :view(view) => @views.push(view)
     :sign_in(fields) => @signs.push(fields.sign(is_in: true))
     :sign_out(fields) => @signs.push(fields.sign(is_in: false))

@@ -1,4 +1,4 @@
-fn parsed(line: Str) -> Events {
+fn parsed(line: [u8]) -> Events {
   var events = Events {}
   events.add_line(line)
   events
@@ -127,4 +127,53 @@ test "a damaged line adds one event, or fails and adds none" (position: u8, byte
   }
 
   expect events.views.size == 1
+}
+
+// Every run of up to four bytes from the edges of UTF-8's ranges, except those that are valid.
+fn damaged_runs() -> List<List<u8>> {
+  pieces: List<List<u8>> = [
+    [],
+    [0x80],
+    [0xbf],
+    [0xc0],
+    [0xc2],
+    [0xe0],
+    [0xed],
+    [0xf0],
+    [0xf4],
+    [0xff],
+  ]
+  pairs = pieces.flat_map(a => pieces.map(b => a + b))
+  Set.of(pairs.flat_map(a => pairs.map(b => a + b))).keys().filter(run => run.utf8() is none)
+}
+
+test "bytes that aren't UTF-8 in an ignored field change nothing" {
+  (kind, unused) = each(("view", "account"), ("sign_in", "page"), ("sign_out", "page"))
+  field = each(`"agent":"~"`, `"agent":"~\"~\\~\ud83d~x"`, `"~":["~",{"page":"~"}]`, `"type~":1`)
+  expected = parsed(line_with(kind, "", ""))
+  line = line_with(kind, unused, "~").replace("}", ",{field}}")[1..]
+  for run in damaged_runs() {
+    expect parsed("\{{field},{line}".bytes.replace("~", run)) == expected
+  }
+}
+
+test "bytes that aren't UTF-8 never pass for a cookie or an account" {
+  (kind, field) = each(("view", "cookie"), ("sign_in", "cookie"), ("sign_out", "account"))
+  for run in damaged_runs() {
+    line = line_with(kind, field, "a~").bytes.replace("~", run)
+    expect parsed(line) fails json.Error { path, .. } and path == field
+  }
+}
+
+test "each damaged sequence in a page is one U+FFFD, and its neighbors are kept" {
+  (run, count): (List<u8>, Size) =
+    each(([0xe9], 1), ([0xe9, 0xe8], 2), ([0xf0, 0x9f, 0x98], 1), ([0xed, 0xa0, 0xbd], 3))
+  line = line_with("view", "page", "/é~é").bytes.replace("~", run)
+  expect parsed(line).views[0].page == "/é{"\u{fffd}".repeat(count)}é"
+}
+
+test "a byte that isn't UTF-8 is refused outside a string, or inside an escape" {
+  good = line_with("view", "account", "HERE")
+  line = each("~", "~{good}", "{good}~", good.replace(`"HERE"`, "~"), good.replace("HERE", `\~`))
+  expect parsed(line.bytes.replace("~", [0xe9])) fails json.Error { cause: :not_json, .. }
 }
