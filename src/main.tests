@@ -845,6 +845,29 @@ fn bounces_on(pages: [Str]) -> Text {
   List.filled_by(pages.size, at => view_line("{start + 10s * at}", "c{at}", pages[at])).join("")
 }
 
+test "a name that a spreadsheet would misread gets an apostrophe, and keeps its place"
+    with scenarios {
+  input = bounces_on(["=1+1", `"x`, "/a=b", "@sum", "-", "+1", "", "'q"])
+  names = ["", `'"x`, "'q", "'+1", "'-", "/a=b", "'=1+1", "'@sum"]
+  rows = names.map(name => "{name} 1 0 1 1 0 1 1 0 1 0 0 0").join("\n")
+  expected = printed_table("page", [rows, "total 8 0 8 8 0 8 8 0 8 0 0 0"])
+  with_tool(() => expect run_command("--by page", input: input) == expected)
+}
+
+test "--json and the ordinary report add no apostrophe" with scenarios {
+  input = bounces_on(["=1+1", `"x`, ""])
+  expected = [
+    `{"type":"page","page":"","visits":1,"accounts":0,"anonymous":1,"bounces":1,"mean_seconds":0,"exits":1,"views":1,"robot_views":0,"by_cookie":1,"less_robots":0,"less_joined":0,"plus_split":0}`,
+    `{"type":"page","page":"\"x","visits":1,"accounts":0,"anonymous":1,"bounces":1,"mean_seconds":0,"exits":1,"views":1,"robot_views":0,"by_cookie":1,"less_robots":0,"less_joined":0,"plus_split":0}`,
+    `{"type":"page","page":"=1+1","visits":1,"accounts":0,"anonymous":1,"bounces":1,"mean_seconds":0,"exits":1,"views":1,"robot_views":0,"by_cookie":1,"less_robots":0,"less_joined":0,"plus_split":0}`,
+    `{"type":"total","visits":3,"accounts":0,"anonymous":3,"bounces":3,"mean_seconds":0,"exits":3,"views":3,"robot_views":0,"by_cookie":3,"less_robots":0,"less_joined":0,"plus_split":0}`,
+  ].join("\n")
+  with_tool(() => {
+    expect run_command("--by page --json", input: input) == CommandResult { stdout: "{expected}\n" }
+    expect run_command("", input: input).stdout.contains("  entry =1+1\n  exit  =1+1\n")
+  })
+}
+
 test "a merged row keeps the spelling of its first view's path" with scenarios {
   input = bounces_on([
     "/?ad=1",
