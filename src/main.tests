@@ -854,6 +854,21 @@ test "a name that a spreadsheet would misread gets an apostrophe, and keeps its 
   with_tool(() => expect run_command("--by page", input: input) == expected)
 }
 
+test "no field of a text table opens a quoted cell or a formula, whatever the pages"
+    with scenarios {
+  options = each("--by page", "--by page --merge-pages", "--by day")
+  start = each("", " ", "'", "\t", "/\t", "/\n", "/\r", "?", "\u{feff}")
+  pages = List.filled_by(128, code => "{start}{Char(u8(code))}1")
+  with_tool(() => {
+    result = run_command(options, input: bounces_on(pages.map(page => page[..])))
+    expect result.exit_code == 0
+    for line in result.stdout.lines() {
+      expect line.count("\t") == 12 and not line.starts_with("-")
+      for field in line.split('\t') { expect field.get(0) is not some('"' | '=' | '+' | '@') }
+    }
+  })
+}
+
 test "--json and the ordinary report add no apostrophe" with scenarios {
   input = bounces_on(["=1+1", `"x`, ""])
   expected = [

@@ -40,6 +40,9 @@ fn value_text(value: Int?) -> Text {
 }
 
 fn line(label: Str, counts: Counts) -> Text {
+  // No row's name opens a quoted cell or a formula in a spreadsheet.
+  proved require label.get(0) is not some('"' | '=' | '+' | '-' | '@')
+
   "{label}\t{cells(counts).map(((_, value)) => value_text(value)).join("\t")}\n"
 }
 
