@@ -28,6 +28,7 @@ README.md gives the cases that a log can't settle, under Limits.
     A to Z, in slashes at the end, or in both. Only the rows change, so the total is the same with
     and without it.
 12. Bytes that aren't UTF-8, inside an ignored field's string, never change the answer.
+13. In a text table, no field begins with `"`, `=`, `+` or `@`, and no row's name begins with `-`.
 
 ## Other rules
 - A sign-out at the very instant of the next person's sign-in isn't late. If two accounts sign

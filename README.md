@@ -108,7 +108,10 @@ sign-ins and sign-outs disregarded. Of repeated views, only the first copy can b
 cookie visit. In every row, `visits` = `by_cookie` − `less_robots` − `less_joined` + `plus_split`.
 
 The text shows a control character in a page as U+FFFD, and pages that then look alike keep their own
-rows. With `--json` there's no header, and each row is an object on a line: `"type"` (`"day"`, `"page"`
+rows. A row's name that begins with `"`, `=`, `+`, `-` or `@` gets an apostrophe before it, as in
+`'=1+1`, so that a spreadsheet doesn't take it for a quoted cell or a formula. That doesn't move the row.
+
+With `--json` there's no header, and each row is an object on a line: `"type"` (`"day"`, `"page"`
 or `"total"`), then the `"day"` or the exact `"page"` except in the total, and then the columns, with
 null for `-`.
 
@@ -210,10 +213,10 @@ A log can't settle these, so the rules have to guess.
 
 ## What's proved, and what's tested
 
-The proofs cover two steps. `stitch`, in src/stitch.stet, goes from the events that were read to the
-sessions and robots that are handed to the printer. `tabulate`, in src/tables.stet, goes from those to
-a table's rows. They hold for every log, `--pause`, `--robot-run`, `--by` and `--zone`, with or
-without `--merge-pages`.
+The proofs cover two steps, and one rule about printing a table's names. `stitch`, in src/stitch.stet,
+goes from the events that were read to the sessions and robots that are handed to the printer.
+`tabulate`, in src/tables.stet, goes from those to a table's rows. They hold for every log, `--pause`,
+`--robot-run`, `--by` and `--zone`, with or without `--merge-pages`.
 
 **The whole log**
 - Stitching always ends, and never crashes unless memory runs out.
@@ -270,6 +273,8 @@ account is *seen* when it signs in or out.
 - With `--merge-pages`, two views share a row exactly when their paths differ only in the case of A to
   Z or in slashes at the end. A row's name is the path of its earliest view, and the total is the same
   as without the option.
+- The name that's put at the start of a text row never begins with `"`, `=`, `+`, `-` or `@`. That no
+  other field begins with `"`, `=`, `+` or `@`, and no other name gets an apostrophe, is only tested.
 
 These are only tested:
 - Reading the lines and the options, printing both reports, and the exit codes. The whole `--json`

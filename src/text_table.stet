@@ -35,6 +35,11 @@ fn label_text(label: Label) -> Text {
   }
 }
 
+// An apostrophe stops a spreadsheet from taking a name for a quoted cell or a formula.
+fn as_plain_cell(name: Str) -> Text {
+  if name.get(0) is some('"' | '=' | '+' | '-' | '@') { "'{name}" } else { name }
+}
+
 fn value_text(value: Int?) -> Text {
   if value is some(number) { "{number}" } else { "-" }
 }
@@ -49,6 +54,6 @@ fn line(label: Str, counts: Counts) -> Text {
 pub fn write(totals: Table, add: fn([u8]) fails io.Error) {
   names = cells(totals.total).map(((name, _)) => name)
   add("{heading(totals.grouping)}\t{names.join("\t")}\n")
-  for row in totals.rows { add(line(label_text(row.label), row.counts)) }
+  for row in totals.rows { add(line(as_plain_cell(label_text(row.label)), row.counts)) }
   add(line("total", totals.total))
 }
