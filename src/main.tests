@@ -941,16 +941,16 @@ test "merging changes no entry or exit, and makes no bounce" with scenarios {
   with_tool(() => expect run_command("--by page --merge-pages", input: input) == expected)
 }
 
-test "a merged row's name may be empty, and only --json keeps control characters" with scenarios {
+test "an empty path is named /, and only --json keeps control characters" with scenarios {
   input = bounces_on(["#top", "/", "/A\tb?x", "/a\tB/", "/A\nb"])
   as_json = [
-    `{"type":"page","page":"","visits":2,"accounts":0,"anonymous":2,"bounces":2,"mean_seconds":0,"exits":2,"views":2,"robot_views":0,"by_cookie":2,"less_robots":0,"less_joined":0,"plus_split":0}`,
+    `{"type":"page","page":"/","visits":2,"accounts":0,"anonymous":2,"bounces":2,"mean_seconds":0,"exits":2,"views":2,"robot_views":0,"by_cookie":2,"less_robots":0,"less_joined":0,"plus_split":0}`,
     `{"type":"page","page":"/A\tb","visits":2,"accounts":0,"anonymous":2,"bounces":2,"mean_seconds":0,"exits":2,"views":2,"robot_views":0,"by_cookie":2,"less_robots":0,"less_joined":0,"plus_split":0}`,
     `{"type":"page","page":"/A\nb","visits":1,"accounts":0,"anonymous":1,"bounces":1,"mean_seconds":0,"exits":1,"views":1,"robot_views":0,"by_cookie":1,"less_robots":0,"less_joined":0,"plus_split":0}`,
     `{"type":"total","visits":5,"accounts":0,"anonymous":5,"bounces":5,"mean_seconds":0,"exits":5,"views":5,"robot_views":0,"by_cookie":5,"less_robots":0,"less_joined":0,"plus_split":0}`,
   ].join("\n")
   as_text = printed_table("page", [
-    " 2 0 2 2 0 2 2 0 2 0 0 0",
+    "/ 2 0 2 2 0 2 2 0 2 0 0 0",
     "/A\u{fffd}b 2 0 2 2 0 2 2 0 2 0 0 0",
     "/A\u{fffd}b 1 0 1 1 0 1 1 0 1 0 0 0",
     "total 5 0 5 5 0 5 5 0 5 0 0 0",
@@ -960,6 +960,17 @@ test "a merged row's name may be empty, and only --json keeps control characters
       == CommandResult { stdout: "{as_json}\n" }
     expect run_command("--by page --merge-pages", input: input) == as_text
   })
+}
+
+test "the home page's merged row is named /, and is ordered by that name" with scenarios {
+  input = bounces_on(["?ad=1", "/", "+A?x=1", "+a/", "/b"])
+  expected = printed_table("page", [
+    "'+A 2 0 2 2 0 2 2 0 2 0 0 0",
+    "/ 2 0 2 2 0 2 2 0 2 0 0 0",
+    "/b 1 0 1 1 0 1 1 0 1 0 0 0",
+    "total 5 0 5 5 0 5 5 0 5 0 0 0",
+  ])
+  with_tool(() => expect run_command("--by page --merge-pages", input: input) == expected)
 }
 
 test "a row's first view goes by time, cookie and whole page, and never by line" with scenarios {
