@@ -55,7 +55,8 @@ pub fn expected_merged_rows(outcome: Outcome, pause: Duration) -> List<Text> {
   views = outcome.sessions.flatten().map(placed => placed.view) + outcome.robots.flatten()
   var names = List<Text>()
   for view in views.sorted_by(each => (each.time, each.cookie[..], each.page[..])) {
-    if not names.any(name => is_on(view, name)) { names.push(path(view)) }
+    if names.any(name => is_on(view, name)) { continue }
+    names.push(if path(view) == "" { "/" } else { path(view) })
   }
 
   names.sort()

@@ -159,6 +159,11 @@ pub fn tabulate(report: Report, pause: Pause, grouping: Grouping) -> Table {
     every row in result.rows { is_named_by_first(row, report) }
   }
 
+  // No merged row is left without a name.
+  claim if succeeds and grouping is :merged_page {
+    every row in result.rows { row.label != :page("") }
+  }
+
   views = marks.mark(report, pause)
   if grouping is :day(clocks) {
     proof marks.have_the_same_views(views, report, view => not days.has_date(view.time, clocks))
