@@ -1,12 +1,7 @@
 # Notes
 
 ## Open questions
-- With `--merge-pages`, is a row's "first view in the log" its earliest? It's taken to be. If it were
-  the one on the first line, shuffling the lines or naming the files in another order could rename
-  and reorder the rows, against rule 3. The two only differ if a row's lines are out of order of time,
-  or its earliest views are at one instant.
-
-README.md gives the cases that a log can't settle, under Limits.
+There are none. README.md gives the cases that a log can't settle, under Limits.
 
 ## Rules that must always hold
 1. Every page view lands in exactly one session or in the robot list.

@@ -128,9 +128,10 @@ counts addresses such as `/Shoes?gclid=1`, `/shoes/#sizes` and `/SHOES` in one r
   row when their paths differ only in the case of the letters A to Z, in slashes at the end, or in both.
   So `/`, `/?ad=1` and `?ad=1` share one, and so do `/item?id=1` and `/item?id=2`. Nothing else is
   merged or decoded: `/é` and `/É` stay apart, as do `/a` and `/%61`.
-- A row is named by the path of its first view, just as it's written, even if that's a robot's. The
-  first is the earliest, whichever line or file it's in. Views at one instant go by cookie, and then by
-  their whole page. Rows go by most `visits`, and then by the UTF-8 bytes of their names.
+- A row is named by the path of its first view, just as it's written, even if that's a robot's. If that
+  path is empty, the name is `/`. The first view is the earliest, whichever line or file it's in. Views
+  at one instant go by cookie, and then by their whole page. Rows go by most `visits`, and then by the
+  UTF-8 bytes of their names.
 - Every column keeps its definition, so an account counts once in a row, and the mean is over all of
   the row's sessions.
 
@@ -271,8 +272,8 @@ account is *seen* when it signs in or out.
   except with `--merge-pages`.
 - The order of the events doesn't change a table.
 - With `--merge-pages`, two views share a row exactly when their paths differ only in the case of A to
-  Z or in slashes at the end. A row's name is the path of its earliest view, and the total is the same
-  as without the option.
+  Z or in slashes at the end. A row's name is the path of its earliest view, or `/` if that's empty, so
+  it's never empty. The total is the same as without the option.
 - The name that's put at the start of a text row never begins with `"`, `=`, `+`, `-` or `@`. That no
   other field begins with `"`, `=`, `+` or `@`, and no other name gets an apostrophe, is only tested.
 

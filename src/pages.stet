@@ -10,6 +10,15 @@ pub fn path_of(page: Str) -> Str {
   page.cut_in(path_ends).0
 }
 
+// What a merged row is called if this page is its first. An empty path is the home page's.
+pub fn name_of(page: Str) -> Str {
+  claim result == if path_of(page) == "" { "/" } else { path_of(page) }
+  claim key_of(result) == key_of(path_of(page))
+
+  path = path_of(page)
+  if path.is_empty() { "/" } else { path }
+}
+
 // What all the spellings of a path have in common. It's only compared, and never shown.
 pub fn key_of(path: Str) -> Text { path.trim_end_chars("/").lower_ascii() }
 

@@ -63,9 +63,9 @@ spec fn is_earlier_in(row: Row, view: View, other: View) -> Bool {
   key_of(view, :merged_page) == row.key(:merged_page) and view.time_order() < other.time_order()
 }
 
-// The merged row's name is this view's path, and it has no earlier view.
+// The merged row's name is this view's path, or / for an empty one, and it has no earlier view.
 spec fn names_row(first: View, row: Row, report: Report) -> Bool {
-  row.label == :page(pages.path_of(first.page))
+  row.label == :page(pages.name_of(first.page))
     and not marks.has_view(report, view => is_earlier_in(row, view, first))
 }
 
@@ -78,7 +78,7 @@ fn merged_label(views: [MarkedView]) -> Label {
   claim is_first_path(result, views)
 
   first = views.min_by(each => each.view.time_order()) else panic("a row has a view")
-  :page(pages.path_of(first.view.page))
+  :page(pages.name_of(first.view.page))
 }
 
 fn count_row(key: Label, views: [MarkedView], grouping: Grouping) -> Row {

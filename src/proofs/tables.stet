@@ -75,7 +75,7 @@ proof fn rows_add_up(rows: [Row], total: Counts, views: [MarkedView], grouping: 
 
 spec fn is_first_path(label: Label, views: [MarkedView]) -> Bool {
   any first in views {
-    label == :page(pages.path_of(first.view.page))
+    label == :page(pages.name_of(first.view.page))
       and every each in views { not (each.view.time_order() < first.view.time_order()) }
   }
 }
