@@ -104,6 +104,28 @@ test "a line with two types is refused, and the field is named" with scenarios {
   })
 }
 
+test "the message names whichever field is repeated, missing or of the wrong type" with scenarios {
+  (kind, last) = each(("view", "page"), ("sign_in", "account"), ("sign_out", "account"))
+  fields = [("type", kind), ("time", "2027-01-04T09:00:00Z"), ("cookie", "pc"), (last, "x")]
+  members = fields.map(((name, value)) => "\"{name}\":\"{value}\"")
+  with_tool(
+    () => for at, (name, _) in fields {
+      start = "visits: standard input, line 1: \"{name}\": "
+      for place in 0..=members.size {
+        twice = members[..place] + [members[at]] + members[place..]
+        expect run_command("", input: "\{{twice.join(",")}}")
+          == CommandResult { exit_code: 1, stderr: "{start}appears twice\n" }
+      }
+
+      others = members.filter(member => member != members[at]).join(",")
+      for wrong in ["", `,"NAME":null`, `,"NAME":1`, `,"NAME":{"a":1,"a":2}`] {
+        result = run_command("", input: "\{{others}{wrong.replace("NAME", name)}}")
+        expect result.exit_code == 1 and result.stderr.starts_with(start)
+      }
+    }
+  )
+}
+
 // The text as Latin-1 has it, with a single byte for each character.
 fn latin1(text: Str) -> List<u8> { text.char_list().map(char => u8(Int(char))) }
 
