@@ -39,6 +39,7 @@ There are none. README.md gives the cases that a log can't settle, under Limits.
 - A character that's cut short is read as one U+FFFD, and so is each other byte that isn't UTF-8. So
   E9 E8 makes two. Outside a string, or inside a backslash escape, that's a syntax error. A syntax
   error's position counts three bytes for each U+FFFD before it.
+- A line is invalid if it has a field twice, even with the same value, unless that field is ignored.
 - A view has no account, so an `account` field on its line is ignored, even if it's a stand-in.
 - Times are kept to the microsecond, must be in the years 0 to 9999, and are printed in UTC. A leap
   second is read as the second after it.

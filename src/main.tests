@@ -96,8 +96,8 @@ test "a numeric time is refused, with the form that's needed" with scenarios {
 }
 
 test "a line with two types is refused, and the field is named" with scenarios {
-  input = view_line("2027-01-04T09:00:00Z", "pc")
-    + `{"type":"view","time":"2027-01-04T09:01:00Z","cookie":"pc","page":"/a","type":"view"}`
+  line = `{"type":"view","time":"2027-01-04T09:01:00Z","cookie":"pc","page":"/a","NAME":"view"}`
+  input = view_line("2027-01-04T09:00:00Z", "pc") + line.replace("NAME", each("type", `t\u0079pe`))
   message = "visits: standard input, line 2: \"type\": appears twice\n"
   with_tool(() => {
     expect run_command("", input: input) == CommandResult { exit_code: 1, stderr: message }
