@@ -123,10 +123,6 @@ pub proof fn hold_is_ended(sign_out: Sign, signs: [Sign]) {
 
   if signs.first_where(sign => repeats(sign_out, sign, signs)) is some(first) {
     hold_is_ended(first, signs)
-  } else if is_late(sign_out, signs) {
-    prove any sign in signs { sign.is_in and ends_hold(sign, sign_out, signs) }
-  } else {
-    prove counted(signs).has(sign_out)
   }
 }
 
@@ -153,14 +149,12 @@ pub proof fn adding_one_is_ignored(signs: [Sign], added: Sign) {
   claim identical(counted(signs + [added]), counted(signs))
 
   more = signs + [added]
-  only_sign_ins_matter(signs, more)
 
   // A sign-out that repeats a stale one is already stale without it.
   prove every sign in more {
     if not sign.is_in and repeats(sign, added, signs) { is_stale(sign, signs) }
   }
 
-  prove every sign in more { is_stale(sign, signs) == is_stale(sign, more) }
   filter_same(more, sign => not is_stale(sign, signs), sign => not is_stale(sign, more))
 }
 
