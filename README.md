@@ -270,7 +270,7 @@ account is *seen* when it signs in or out.
 - No day or page has two rows, and the rows' `visits`, `views` and `robot_views` add up to the total's.
   So no session or view is left out, or counted twice. That it's in the right row is only tested,
   except with `--merge-pages`.
-- The order of the events doesn't change a table.
+- The order of the events doesn't change a table, and nor does adding a late or a repeat sign-out.
 - With `--merge-pages`, two views share a row exactly when their paths differ only in the case of A to
   Z or in slashes at the end. A row's name is the path of its earliest view, or `/` if that's empty, so
   it's never empty. The total is the same as without the option.

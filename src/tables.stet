@@ -3,10 +3,11 @@ import time { Date }
 import zone { Zone }
 import ./counts { Counts }
 import ./days
-import ./events { Events, View }
+import ./events { Events, Sign, View }
 import ./marks { MarkedView }
 import ./pages
 import ./pauses { Pause }
+import ./stale { is_stale }
 import ./stitch { Report, Rules }
 
 part proofs/tables
@@ -206,6 +207,25 @@ pub proof fn order_is_ignored(a: Events, b: Events, rules: Rules, grouping: Grou
   }
 
   stitch.order_is_ignored(a, b, rules)
+}
+
+// Adding a late or a repeat sign-out doesn't change a table.
+pub proof fn stale_sign_out_is_ignored(
+  a: Events,
+  b: Events,
+  added: Sign,
+  rules: Rules,
+  grouping: Grouping,
+) {
+  require is_stale(added, a.signs)
+  require is_permutation(a.views, b.views), is_permutation(a.signs + [added], b.signs)
+
+  claim if tabulate(stitch.stitch(a, rules), rules.pause, grouping) returns first
+      and tabulate(stitch.stitch(b, rules), rules.pause, grouping) returns second {
+    first.rows == second.rows and first.total == second.total
+  }
+
+  stitch.stale_sign_out_is_ignored(a, b, added, rules)
 }
 
 // Merging pages doesn't change the total.
