@@ -81,8 +81,9 @@ test "only the cookie's last sign has a landing page" {
 test "a landing page is within 5 seconds to the microsecond, and in the sign-out's sitting" {
   (delay, pause, is_joined): (Duration, Pause, Bool) =
     each((5s, 30m, true), (5s + 1us, 30m, false), (2s - 1us, 2s, true), (2s, 2s, false))
-  view = View { cookie: "c", time: Moment.epoch() + delay, page: "/" }
-  held = attribute([view], on_cookie("c", "0-ann").signs, pause)[0]
+  signs = on_cookie("c", "0-ann").signs
+  view = View { cookie: "c", time: signs[0].time + delay, page: "/" }
+  held = attribute([view], signs, pause)[0]
   expect (held.visitor() == :account("ann")) == is_joined
 }
 

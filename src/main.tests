@@ -6,7 +6,9 @@ import server/scenarios { CommandResult, run_command }
 import ./holders { Doubt, JoinReason }
 import ./events { Events, View }
 import ./model { Placed, expected_outcome }
-import ./samples { combined, json_lines, on_cookie, random_address, random_log }
+import ./samples {
+  json_lines, moment, morning, on_cookie, one_view, polling, random_address, random_log,
+}
 import ./table_model { expected_merged_rows, expected_rows }
 
 const laptop = """
@@ -97,7 +99,7 @@ test "a numeric time is refused, with the form that's needed" with scenarios {
 
 test "a line with two types is refused, and the field is named" with scenarios {
   line = `{"type":"view","time":"2027-01-04T09:01:00Z","cookie":"pc","page":"/a","NAME":"view"}`
-  input = view_line("2027-01-04T09:00:00Z", "pc") + line.replace("NAME", each("type", `t\u0079pe`))
+  input = "{json_lines([on_cookie("pc", "0/")])}\n{line.replace("NAME", each("type", `t\u0079pe`))}"
   message = "visits: standard input, line 2: \"type\": appears twice\n"
   with_tool(() => {
     expect run_command("", input: input) == CommandResult { exit_code: 1, stderr: message }
@@ -137,8 +139,7 @@ test "a byte that isn't UTF-8 is ignored with its field, and is U+FFFD in a page
   with_tool(() => {
     result = run_command(options, input: input)
     expect result.exit_code == 0 and result.stdout.contains("/caf\u{fffd}")
-    expect result
-      == run_command(options, input: view_line("2027-01-04T09:00:00Z", "pc", "/caf\u{fffd}"))
+    expect result == run_command(options, input: json_lines([on_cookie("pc", "0/caf\u{fffd}")]))
   })
 }
 
@@ -178,8 +179,7 @@ test "--pause sets the gap that ends a session" with scenarios {
 
 test "a long pause is 30 minutes by default, to the microsecond" with scenarios {
   (second_time, sessions) = each(("09:29:59.999999", "1 session"), ("09:30:00", "2 sessions"))
-  line = `{"type":"view","time":"2027-01-04TTIMEZ","cookie":"c","page":"/"}`
-  input = "{line.replace("TIME", "09:00:00")}\n{line.replace("TIME", second_time)}"
+  input = json_lines([one_view(morning, "c"), one_view("2027-01-04T{second_time}Z", "c")])
   with_tool(() => {
     expect run_command("", input: input).stdout.contains("\n2 page views in {sessions},")
   })
@@ -187,12 +187,12 @@ test "a long pause is 30 minutes by default, to the microsecond" with scenarios 
 
 // Each story has one view, at minute 60.
 table Example     | story: Str          | visitor: Str  | wording: Str {
-  after_sign_out  | "59:59-ann 60/"     | "account ann" | "just after the sign-out at 1970-01-01T00:59:59Z"
-  signed_in       | "59+ann 60/"        | "account ann" | "signed in since 1970-01-01T00:59:00Z"
-  before_sign_in  | "60/ 61+ann"        | "account ann" | "same sitting as the later sign-in at 1970-01-01T01:01:00Z"
-  before_sign_out | "60/ 62-ann"        | "account ann" | "same sitting as the later sign-out at 1970-01-01T01:02:00Z"
-  still_signed_in | "1+ann 60/"         | "account ann" | "the cookie's only account, not signed out since 1970-01-01T00:01:00Z"
-  only_account    | "60/ 120+ann"       | "account ann" | "the cookie's only account, first seen at 1970-01-01T02:00:00Z"
+  after_sign_out  | "59:59-ann 60/"     | "account ann" | "just after the sign-out at 2027-01-04T09:59:59Z"
+  signed_in       | "59+ann 60/"        | "account ann" | "signed in since 2027-01-04T09:59:00Z"
+  before_sign_in  | "60/ 61+ann"        | "account ann" | "same sitting as the later sign-in at 2027-01-04T10:01:00Z"
+  before_sign_out | "60/ 62-ann"        | "account ann" | "same sitting as the later sign-out at 2027-01-04T10:02:00Z"
+  still_signed_in | "1+ann 60/"         | "account ann" | "the cookie's only account, not signed out since 2027-01-04T09:01:00Z"
+  only_account    | "60/ 120+ann"       | "account ann" | "the cookie's only account, first seen at 2027-01-04T11:00:00Z"
   no_sign_in      | "60/"               | "anonymous"   | "nobody signed in"
   contested       | "59-ann 60/ 61+bob" | "anonymous"   | "two accounts could claim it"
   shared_cookie   | "0+ann 60/ 120+bob" | "anonymous"   | "several accounts use the cookie, and none was seen in this sitting"
@@ -204,10 +204,10 @@ expect Example.all.map(example => example.name)
 
 test "each reason has its wording in the text, and its name in the JSON" with scenarios {
   example = each(Example.all)
-  input = json_lines(on_cookie("c", example.story))
+  input = json_lines([on_cookie("c", example.story)])
   expected = """
     Session 1: {example.visitor}
-      1970-01-01T01:00:00Z for 0s, 1 page view
+      2027-01-04T10:00:00Z for 0s, 1 page view
       entry /
       exit  /
       1 page view on c: {example.wording}
@@ -223,23 +223,18 @@ test "each reason has its wording in the text, and its name in the JSON" with sc
 
 test "views with one reason share a line, unless they rest on different sign-ins" with scenarios {
   with_tool(() => {
-    expect run_command("", input: json_lines(on_cookie("c", "0+ann 1/ 1/ 2+ann 3/"))).stdout
+    expect run_command("", input: json_lines([on_cookie("c", "0+ann 1/ 1/ 2+ann 3/")])).stdout
       .contains("""
         exit  /
-          2 page views on c: signed in since 1970-01-01T00:00:00Z
-          1 page view on c: signed in since 1970-01-01T00:02:00Z
+          2 page views on c: signed in since 2027-01-04T09:00:00Z
+          1 page view on c: signed in since 2027-01-04T09:02:00Z
 
         """)
   })
 }
 
-// The lines for a story on the cookie "pc" that begins at nine on 4 January 2027.
-fn morning(story: Str) -> Text {
-  json_lines(on_cookie("pc", story)).replace("1970-01-01T00:", "2027-01-04T09:")
-}
-
 test "the page that a sign-out lands on ends that visit, whoever signs in next" with scenarios {
-  input = morning("0+ann 1/orders 2-ann 2:01/bye 2:40/login 3+bob 3:01/home")
+  input = json_lines([on_cookie("pc", "0+ann 1/orders 2-ann 2:01/bye 2:40/login 3+bob 3:01/home")])
   expected = """
     Session 1: account ann
       2027-01-04T09:01:00Z for 1m1s, 2 page views
@@ -269,7 +264,7 @@ test "the page that a sign-out lands on ends that visit, whoever signs in next" 
 }
 
 test "a sign-out keeps the views from its instant to 5 seconds later" with scenarios {
-  input = morning("0/orders 1-ann 1/logout 1:05/bye 1:06/news")
+  input = json_lines([on_cookie("pc", "0/orders 1-ann 1/logout 1:05/bye 1:06/news")])
   own = [
     `{"type":"session","account":"ann","start":"2027-01-04T09:00:00Z","duration_seconds":65,`,
     `"entry_page":"/orders","exit_page":"/bye","views":[`,
@@ -292,8 +287,10 @@ test "a sign-out keeps the views from its instant to 5 seconds later" with scena
 }
 
 test "a sign-out keeps no view if someone is signed in, or if it ties" with scenarios {
-  kiosk = morning("5-di 5-ed 5:01/bye").replace("pc", "kiosk")
-  input = "{morning("0+bob 0:10/b1 1-cy 1:01/b2")}\n{kiosk}"
+  input = json_lines([
+    on_cookie("pc", "0+bob 0:10/b1 1-cy 1:01/b2"),
+    on_cookie("kiosk", "5-di 5-ed 5:01/bye"),
+  ])
   expected = """
     Session 1: anonymous
       2027-01-04T09:00:10Z for 0s, 1 page view
@@ -322,7 +319,7 @@ test "a sign-out keeps no view if someone is signed in, or if it ties" with scen
 }
 
 test "a late sign-out doesn't split the next person's visit" with scenarios {
-  input = morning("0+ann 0:01/a 1+bob 1:01/b1 1:40/b2 2-ann 2:01/b3")
+  input = json_lines([on_cookie("pc", "0+ann 0:01/a 1+bob 1:01/b1 1:40/b2 2-ann 2:01/b3")])
   expected = """
     Session 1: account ann
       2027-01-04T09:00:01Z for 0s, 1 page view
@@ -343,7 +340,7 @@ test "a late sign-out doesn't split the next person's visit" with scenarios {
 }
 
 test "a late sign-out claims no landing page, and cuts no anonymous session" with scenarios {
-  input = morning("0+ann 1+bob 1:01/b 1:30-bob 2:30/news 3:20-ann 3:21/jobs")
+  input = json_lines([on_cookie("pc", "0+ann 1+bob 1:01/b 1:30-bob 2:30/news 3:20-ann 3:21/jobs")])
   expected = """
     Session 1: account bob
       2027-01-04T09:01:01Z for 0s, 1 page view
@@ -364,9 +361,7 @@ test "a late sign-out claims no landing page, and cuts no anonymous session" wit
 }
 
 test "a second sign-out takes none of a guest's browsing" with scenarios {
-  input = lines_from("2027-01-04T09:00:00Z", [
-    on_cookie("pc", "0+ann 0:10/orders 0:30-ann 150/news 151-ann 152/jobs"),
-  ])
+  input = json_lines([on_cookie("pc", "0+ann 0:10/orders 0:30-ann 150/news 151-ann 152/jobs")])
   expected = """
     Session 1: account ann
       2027-01-04T09:00:10Z for 0s, 1 page view
@@ -387,7 +382,7 @@ test "a second sign-out takes none of a guest's browsing" with scenarios {
 }
 
 test "a repeat sign-out has no landing page, even with no sign-in in the log" with scenarios {
-  input = lines_from("2027-01-04T09:00:00Z", [
+  input = json_lines([
     on_cookie("pc", "0+ann 0:10/a 0:30-ann 0:34-ann 0:35/bye 0:36/b"),
     on_cookie("phone", "1:40/c 1:50-ann 1:51/bye 3:20/d 5-ann 5:01/e"),
   ])
@@ -421,7 +416,7 @@ test "a repeat sign-out has no landing page, even with no sign-in in the log" wi
 
 test "a sign-in at the first sign-out's instant prevents a repeat, but not one at the second's"
     with scenarios {
-  input = lines_from("2027-01-04T09:00:00Z", [
+  input = json_lines([
     on_cookie("pc", "0+ann 1-ann 1+ann 1:10/a 2-ann 2:01/bye 3:20/b"),
     on_cookie("tab", "15+bob 15:30-bob 16:40/c 17:40-bob 17:40+bob 17:50/d"),
   ])
@@ -453,7 +448,7 @@ test "a sign-in at the first sign-out's instant prevents a repeat, but not one a
 }
 
 test "a repeat sign-out doesn't take the entry page of the next person's visit" with scenarios {
-  input = lines_from("2027-01-04T09:00:00Z", [
+  input = json_lines([
     on_cookie("pc", "0+ann 0:10/orders 0:30-ann 150/shoes 151-ann 152+bob 152:10/cart 154/paid"),
   ])
   expected = printed_table("page", [
@@ -486,13 +481,11 @@ test "a page's name can't control the terminal" with scenarios {
   })
 }
 
-fn polls(count: Size) -> Text {
-  line = `{"type":"view","time":"2027-01-04T09:MM:00Z","cookie":"bot","page":"/up"}`
-  List.filled_by(count, minute => line.replace("MM", minute.zero_pad(2))).join("\n")
-}
-
 test "an account or a robot can't control the terminal, and --json keeps its name" with scenarios {
-  input = "{laptop.replace("ann", `a\u001bnn`)}\n{polls(10).replace("bot", `b\rot`)}"
+  input = json_lines([
+    on_cookie("laptop", "0/ 1+a\u{1b}nn 2/cart"),
+    on_cookie("b\rot", polling("/up", 10)),
+  ])
   with_tool(() => {
     text = run_command("", input: input).stdout
     expect text.starts_with("Session 1: account a\u{fffd}nn\n")
@@ -504,23 +497,27 @@ test "an account or a robot can't control the terminal, and --json keeps its nam
 }
 
 test "ten regular views are a robot's, unless --robot-run says otherwise" with scenarios {
+  nine = json_lines([on_cookie("bot", polling("/up", 9))])
+  ten = json_lines([on_cookie("bot", polling("/up", 10))])
   with_tool(() => {
-    expect run_command("", input: polls(10)).stdout == """
+    expect run_command("", input: ten).stdout == """
       Robot 1: cookie bot
         2027-01-04T09:00:00Z for 9m0s, 10 page views
 
       0 page views in 0 sessions, and 10 page views by robots
 
       """
-    expect run_command("", input: polls(9)).stdout.starts_with("Session 1")
-    expect run_command("--robot-run 9", input: polls(9)).stdout.starts_with("Robot 1")
+    expect run_command("", input: nine).stdout.starts_with("Session 1")
+    expect run_command("--robot-run 9", input: nine).stdout.starts_with("Robot 1")
     expect run_command("--robot-run 2").exit_code == 2
   })
 }
 
 test "the summary adds up all of the robots" with scenarios {
+  input =
+    json_lines([on_cookie("bot", polling("/up", 10)), on_cookie("spider", polling("/up", 12))])
   with_tool(() => {
-    expect run_command("", input: "{polls(10)}\n{polls(12).replace("bot", "spider")}").stdout
+    expect run_command("", input: input).stdout
       .ends_with("\n0 page views in 0 sessions, and 22 page views by robots\n")
   })
 }
@@ -540,7 +537,7 @@ test "--json gives a session's views, each with its reason" with scenarios {
 }
 
 test "--json gives anonymous sessions and robots" with scenarios {
-  visit = `{"type":"view","time":"2027-01-04T10:00:00.5Z","cookie":"c","page":"/"}`
+  input = json_lines([on_cookie("bot", polling("/up", 3)), one_view("2027-01-04T10:00:00.5Z", "c")])
   session = [
     `{"type":"session","account":null,"start":"2027-01-04T10:00:00.5Z","duration_seconds":0,`,
     `"entry_page":"/","exit_page":"/","views":[{"time":"2027-01-04T10:00:00.5Z","cookie":"c",`,
@@ -552,7 +549,7 @@ test "--json gives anonymous sessions and robots" with scenarios {
     `{"time":"2027-01-04T09:01:00Z","page":"/up"},{"time":"2027-01-04T09:02:00Z","page":"/up"}]}`,
   ].join("")
   with_tool(() => {
-    expect run_command("--json --robot-run 3", input: "{polls(3)}\n{visit}")
+    expect run_command("--json --robot-run 3", input: input)
       == CommandResult { stdout: "{session}\n{robot}\n" }
   })
 }
@@ -605,7 +602,7 @@ test "the command prints what the model gives, for shuffled lines" with scenario
       log = random_log(edit rng)
       (minutes, run) = (1 + rng.below(6), 3 + rng.below(2))
       expected = expected_outcome(log, 1m * minutes, run)
-      var lines: List<Text> = json_lines(log).lines().map(line => copy line)
+      var lines: List<Text> = json_lines([log]).lines().map(line => copy line)
       rng.shuffle(edit lines)
       (options, input) = ("--pause {minutes}m --robot-run {run}", lines.join("\n"))
 
@@ -644,20 +641,6 @@ test "the command prints what the model gives, for shuffled lines" with scenario
   })
 }
 
-// Moves a log so that its minute 0 is `start`.
-fn starting_at(start: Str, take log: Events) -> Events {
-  shift = (time.parse(start) else panic("a time")) - Moment.epoch()
-  for edit view in log.views { view.time += shift }
-  for edit sign in log.signs { sign.time += shift }
-  log
-}
-
-fn lines_from(start: Str, logs: [Events]) -> Text { json_lines(starting_at(start, combined(logs))) }
-
-fn view_line(time: Str, cookie: Str, page: Str = "/") -> Text {
-  "\{\"type\":\"view\",\"time\":\"{time}\",\"cookie\":\"{cookie}\",\"page\":{json.quote(page)}}\n"
-}
-
 const columns = "visits accounts anonymous bounces mean_seconds exits views robot_views by_cookie less_robots less_joined plus_split"
 
 // Each row is given with a space for each tab.
@@ -667,10 +650,10 @@ fn printed_table(heading: Str, rows: [Str]) -> CommandResult {
 
 // Ann uses two devices, Bob takes over one of them, and there's a robot and a stranger.
 fn busy_day() -> Text {
-  lines_from("2027-01-04T09:00:00Z", [
+  json_lines([
     on_cookie("laptop", "0/ 2/shoes 3+ann 4/cart 20+bob 21/orders 22:01/shoes"),
     on_cookie("phone", "15/mail 15:20+ann 18:30/paid"),
-    on_cookie("monitor", List.filled_by(10, at => "{60 + 5 * at}/health").join(" ")),
+    on_cookie("monitor", polling("/health", 10, first_minute: 60, minutes_apart: 5)),
     on_cookie("tablet", "180/"),
   ])
 }
@@ -690,7 +673,7 @@ test "--by page has a row for each page, by most visits and then by name" with s
 }
 
 test "a log with no views gives the header and the total" with scenarios {
-  input = each("", morning("0+ann"))
+  input = each("", json_lines([on_cookie("pc", "0+ann")]))
   by = each("day", "page")
   expected = printed_table(by, ["total 0 0 0 0 - 0 0 0 0 0 0 0"])
   with_tool(() => expect run_command("--by {by}", input: input) == expected)
@@ -700,7 +683,7 @@ test "pages keep their own rows, in the order of their bytes, however they're sh
     with scenarios {
   pages = ["", "/\t2", "/\n1", "/\u{1b}1", "/A", "/a", "/\u{fffd}1", "/\u{1f600}", "total"]
   shown = ["", "/?2", "/?1", "/?1", "/A", "/a", "/?1", "/\u{1f600}", "total"]
-  input = pages.reversed().map(page => view_line("2027-01-04T09:00:00Z", "c", page)).join("")
+  input = json_lines(pages.reversed().map(page => one_view(morning, "c", page)))
   with_tool(() => {
     lines = run_command("--by page", input: input).stdout.lines()
     expect lines.map(line => line.cut('\t').0.replace("\u{fffd}", "?")).join(" ")
@@ -722,11 +705,14 @@ test "--by day shows where the difference from the count by cookie went" with sc
 }
 
 test "a visit isn't cut at the zone's midnight, and only days with views have rows" with scenarios {
-  monday = view_line("2027-01-02T12:00:00Z", "kiosk")
-    + lines_from("2027-01-04T22:50:00Z", [on_cookie("pc", "0/ 9:59/cart")])
-  tuesday = lines_from("2027-01-04T23:00:00Z", [
-    on_cookie("pc", "0/pay 0+ann 3420+ann"),
-    on_cookie("phone", "4+ann 5/paid"),
+  monday = json_lines([
+    one_view("2027-01-02T12:00:00Z", "kiosk"),
+    on_cookie("pc", "0/ 9:59/cart", start: "2027-01-04T22:50:00Z"),
+  ])
+  midnight = "2027-01-04T23:00:00Z"
+  tuesday = json_lines([
+    on_cookie("pc", "0/pay 0+ann 3420+ann", start: midnight),
+    on_cookie("phone", "4+ann 5/paid", start: midnight),
   ])
   expected = printed_table("day", [
     "2027-01-02 1 0 1 1 0 1 1 0 1 0 0 0",
@@ -742,7 +728,7 @@ test "a visit isn't cut at the zone's midnight, and only days with views have ro
 
 test "a day has one row, even if the clocks go back into it" with scenarios {
   // At a minute past midnight, the clocks went back an hour.
-  input = lines_from("2006-10-29T02:29:00Z", [on_cookie("c", "0/ 1:30/ 5/")])
+  input = json_lines([on_cookie("c", "0/ 1:30/ 5/", start: "2006-10-29T02:29:00Z")])
   expected = printed_table("day", [
     "2006-10-28 1 0 1 0 300 1 2 0 1 0 0 0",
     "2006-10-29 0 0 0 0 - 0 1 0 0 0 0 0",
@@ -776,7 +762,7 @@ fn dateless(time: Str) -> CommandResult {
 test "a view whose date in the zone is out of range stops the run" with scenarios {
   (name, time) =
     each(("Asia/Tokyo", "9999-12-31T23:59:59Z"), ("America/New_York", "0000-01-01T00:00:00.5Z"))
-  input = view_line("2027-01-04T09:00:00Z", "pc") + view_line(time, "pc")
+  input = json_lines([one_view(morning, "pc"), one_view(time, "pc")])
   with_tool(() => {
     expect run_command("--by day --zone {name}", input: input) == dateless(time)
     expect run_command("--by day", input: input).stdout.contains("\n{time[..10]}\t1\t")
@@ -784,8 +770,8 @@ test "a view whose date in the zone is out of range stops the run" with scenario
 }
 
 test "the earliest view with no date is named, even a robot's, but never a sign" with scenarios {
-  input =
-    lines_from("9999-12-31T20:00:00Z", [on_cookie("a", "0+ann 5/"), on_cookie("bot", "1/ 2/ 3/")])
+  start = "9999-12-31T20:00:00Z"
+  input = json_lines([on_cookie("a", "0+ann 5/", start), on_cookie("bot", "1/ 2/ 3/", start)])
   with_tool(() => {
     expect run_command("--by day --zone Asia/Tokyo --robot-run 3", input: input)
       == dateless("9999-12-31T20:01:00Z")
@@ -793,15 +779,15 @@ test "the earliest view with no date is named, even a robot's, but never a sign"
 }
 
 test "--json gives each day as an object, with a day of 25 hours as one" with scenarios {
-  input = [
-    lines_from("2027-11-07T03:00:00Z", [on_cookie("a", "0+ann")]) + "\n",
-    view_line("2027-11-07T03:59:59Z", "a"),
-    view_line("2027-11-07T04:00:00Z", "b"),
-    view_line("2027-11-07T04:00:01.600000Z", "b", "/x"),
-    view_line("2027-11-08T04:59:56Z", "a"),
-    view_line("2027-11-08T04:59:58.600000Z", "a", "/x"),
-    view_line("2027-11-08T05:00:00Z", "c"),
-  ].join("")
+  input = json_lines([
+    on_cookie("a", "0+ann", start: "2027-11-07T03:00:00Z"),
+    one_view("2027-11-07T03:59:59Z", "a"),
+    one_view("2027-11-07T04:00:00Z", "b"),
+    one_view("2027-11-07T04:00:01.600000Z", "b", "/x"),
+    one_view("2027-11-08T04:59:56Z", "a"),
+    one_view("2027-11-08T04:59:58.600000Z", "a", "/x"),
+    one_view("2027-11-08T05:00:00Z", "c"),
+  ])
   expected = [
     `{"type":"day","day":"2027-11-06","visits":1,"accounts":1,"anonymous":0,"bounces":1,"mean_seconds":0,"exits":1,"views":1,"robot_views":0,"by_cookie":1,"less_robots":0,"less_joined":0,"plus_split":0}`,
     `{"type":"day","day":"2027-11-07","visits":2,"accounts":1,"anonymous":1,"bounces":0,"mean_seconds":2,"exits":2,"views":4,"robot_views":0,"by_cookie":2,"less_robots":0,"less_joined":0,"plus_split":0}`,
@@ -815,9 +801,10 @@ test "--json gives each day as an object, with a day of 25 hours as one" with sc
 }
 
 test "--json keeps a page exactly, and has null for no mean" with scenarios {
-  input = lines_from("2027-01-04T09:00:00Z", [
+  input = json_lines([
     on_cookie("k", "0/poll 1/poll 2/poll 2:20/b 12:20/b 12:20/b"),
-    on_cookie("x", `59+ann 60/Z\tz`),
+    on_cookie("x", "59+ann"),
+    one_view("2027-01-04T10:00:00Z", "x", "/Z\tz"),
     on_cookie("y", "59:30+ann 60/a"),
   ])
   expected = [
@@ -840,7 +827,7 @@ test "--json gives just the total for a log with no views" with scenarios {
 
 // Ann and a stranger reach two pages by seven addresses.
 fn ad_clicks() -> Text {
-  lines_from("2027-01-04T09:00:00Z", [
+  json_lines([
     on_cookie("laptop", "0/Shoes?gclid=1 0:30+ann 1/cart 120/shoes?gclid=2 120:30/shoes?page=2"),
     on_cookie("phone", "3:20/shoes/#sizes 3:30+ann 5:01/cart/?step=2"),
     on_cookie("tablet", "60/SHOES"),
@@ -872,8 +859,9 @@ test "--merge-pages counts each column over the merged row, and keeps the total"
 
 // A view of each page in turn, ten seconds apart and each on a cookie of its own.
 fn bounces_on(pages: [Str]) -> Text {
-  start = time.parse("2027-01-04T09:00:00Z") else panic("a time")
-  List.filled_by(pages.size, at => view_line("{start + 10s * at}", "c{at}", pages[at])).join("")
+  json_lines(
+    List.filled_by(pages.size, at => one_view("{moment(morning) + 10s * at}", "c{at}", pages[at]))
+  )
 }
 
 test "a name that a spreadsheet would misread gets an apostrophe, and keeps its place"
@@ -944,7 +932,7 @@ test "--merge-pages decodes nothing, and rows that tie go by their names' bytes"
 }
 
 test "a robot's view can name a merged row" with scenarios {
-  input = lines_from("2027-01-04T09:00:00Z", [
+  input = json_lines([
     on_cookie("monitor", List.filled_by(10, at => "{at}/Status/?n={at}").join(" ")),
     on_cookie("pc", "16:40/status 17:25/help"),
   ])
@@ -960,10 +948,7 @@ test "a robot's view can name a merged row" with scenarios {
 }
 
 test "merging changes no entry or exit, and makes no bounce" with scenarios {
-  input = lines_from("2027-01-04T09:00:00Z", [
-    on_cookie("pc", "0/Zoo?x=1 0/apes"),
-    on_cookie("tv", "0:10/zoo 0:10/zoo"),
-  ])
+  input = json_lines([on_cookie("pc", "0/Zoo?x=1 0/apes"), on_cookie("tv", "0:10/zoo 0:10/zoo")])
   expected = printed_table("page", [
     "/Zoo 2 0 2 0 0 1 3 0 2 0 0 0",
     "/apes 0 0 0 0 - 1 1 0 0 0 0 0",
@@ -1010,7 +995,7 @@ test "a row's first view goes by time, cookie and whole page, and never by line"
     (on_cookie("a", "0/shoes"), on_cookie("b", "0/SHOES"), "/shoes"),
     (on_cookie("a", "0/shoes/"), on_cookie("a", "0/shoes?ad=1"), "/shoes/"),
   )
-  input = json_lines(each(combined([first, second]), combined([second, first])))
+  input = json_lines(each([first, second], [second, first]))
   with_tool(() => {
     lines = run_command("--by page --merge-pages", input: input).stdout.lines()
     expect lines.map(line => line.cut('\t').0).join(" ") == "page {name} total"
@@ -1037,10 +1022,10 @@ test "each table is the model's, for shuffled lines on both sides of midnight" w
   with_tool(() => {
     var rng = random.new(4), used_columns = Set<Int>()
     for _ in 0..300 {
-      log = starting_at(start, random_log(edit rng))
+      log = random_log(edit rng, start)
       (minutes, run) = (1 + rng.below(6), 3 + rng.below(2))
       rows = expected_rows(expected_outcome(log, 1m * minutes, run), 1m * minutes, offset)
-      var lines: List<Text> = json_lines(log).lines().map(line => copy line)
+      var lines: List<Text> = json_lines([log]).lines().map(line => copy line)
       rng.shuffle(edit lines)
       options = "--by {grouping} --pause {minutes}m --robot-run {run}"
       expect run_command(options, input: lines.join("\n"))
@@ -1064,7 +1049,7 @@ test "a merged table is the model's for shuffled lines, and keeps the total" wit
       for edit view in log.views { view.page = random_address(edit rng) }
       (minutes, run) = (1 + rng.below(6), 3 + rng.below(2))
       rows = expected_merged_rows(expected_outcome(log, 1m * minutes, run), 1m * minutes)
-      var lines: List<Text> = json_lines(log).lines().map(line => copy line)
+      var lines: List<Text> = json_lines([log]).lines().map(line => copy line)
       rng.shuffle(edit lines)
       (options, input) = ("--by page --pause {minutes}m --robot-run {run}", lines.join("\n"))
 

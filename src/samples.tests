@@ -1,15 +1,23 @@
-// Builds events for tests, from a short notation or at random.
+// Builds events for tests, from a short notation or at random, and writes them as a log.
+import json
 import random
+import time { Timestamp }
 import ./events { Events, Sign, View }
+
+pub fn moment(text: Str) -> Moment { time.parse(text) else panic("a time") }
+
+// When a sample log begins, unless it's given another start.
+pub const morning = "2027-01-04T09:00:00Z"
 
 // Each word is a minute and what happened then on the cookie, as in "0/home 1+ann 5-ann": a view of
 // /home, Ann's sign-in and her sign-out. A minute may have seconds, as in "5:01/bye".
-pub fn on_cookie(cookie: Str, story: Str) -> Events {
+pub fn on_cookie(cookie: Str, story: Str, start: Str = morning) -> Events {
+  minute_zero = moment(start)
   var log = Events {}
   for word in story.words() {
     at = word.bytes.find_where(byte => byte is '/' | '+' | '-') else panic("an action")
     (minute, second) = word[..at].cut(':')
-    time = Moment.epoch()
+    time = minute_zero
       + 1m * (minute.to_int() else panic("a minute"))
       + 1s * ((second else "0").to_int() else panic("a second"))
     if word[at] == '/' {
@@ -22,17 +30,28 @@ pub fn on_cookie(cookie: Str, story: Str) -> Events {
   log
 }
 
+// The story of a page that's fetched at a steady pace.
+pub fn polling(page: Str, count: Size, first_minute: Int = 0, minutes_apart: Int = 1) -> Text {
+  List.filled_by(count, at => "{first_minute + minutes_apart * at}{page}").join(" ")
+}
+
+// For a time or a page that a story can't give.
+pub fn one_view(time: Str, cookie: Str, page: Str = "/") -> Events {
+  Events { views: [View { cookie, time: moment(time), page }] }
+}
+
 pub fn combined(logs: [Events]) -> Events {
   Events { views: logs.flat_map(log => log.views), signs: logs.flat_map(log => log.signs) }
 }
 
 // A crowded log, with so few cookies, accounts and instants that ties, handovers and rhythms are
 // common.
-pub fn random_log(edit rng: random.Rng) -> Events {
+pub fn random_log(edit rng: random.Rng, start: Str = morning) -> Events {
+  minute_zero = moment(start)
   var log = Events {}
   for _ in 0..rng.below(40) {
     cookie: Text = ["a", "b", "c"][rng.below(3)]
-    time = Moment.epoch() + 1m * rng.below(24) + [0s, 0s, 0s, 0s, 5s, 6s][rng.below(6)]
+    time = minute_zero + 1m * rng.below(24) + [0s, 0s, 0s, 0s, 5s, 6s][rng.below(6)]
     if rng.below(4) > 0 {
       log.views.push(View { cookie, time, page: "/{rng.below(2)}" })
     } else {
@@ -51,21 +70,23 @@ pub fn random_address(edit rng: random.Rng) -> Text {
   "{stem}{"/".repeat(rng.below(3))}{ending}"
 }
 
-// Writes the events as the command reads them. Their texts must need no escapes.
-pub fn json_lines(log: Events) -> Text {
-  views = log.views.map(view => {
-    `{"type":"view","time":"TIME","cookie":"COOKIE","page":"PAGE"}`
-      .replace("TIME", "{view.time}")
-      .replace("COOKIE", view.cookie)
-      .replace("PAGE", view.page)
-  })
+fn json_line(kind: Str, time: Moment, cookie: Str, field: Str, value: Str) -> Text {
+  members = [
+    ("type", kind),
+    ("time", "{Timestamp.of(time)}"),
+    ("cookie", cookie),
+    (field, value),
+  ].map(((name, text)) => "\"{name}\":{json.quote(text)}")
+  "\{{members.join(",")}}"
+}
 
+// Writes the events as the command reads them.
+pub fn json_lines(logs: [Events]) -> Text {
+  log = combined(logs)
+  views = log.views.map(view => json_line("view", view.time, view.cookie, "page", view.page))
   signs = log.signs.map(sign => {
-    `{"type":"TYPE","time":"TIME","cookie":"COOKIE","account":"ACCOUNT"}`
-      .replace("TYPE", if sign.is_in { "sign_in" } else { "sign_out" })
-      .replace("TIME", "{sign.time}")
-      .replace("COOKIE", sign.cookie)
-      .replace("ACCOUNT", sign.account)
+    kind = if sign.is_in { "sign_in" } else { "sign_out" }
+    json_line(kind, sign.time, sign.cookie, "account", sign.account)
   })
 
   (views + signs).join("\n")

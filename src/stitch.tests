@@ -1,7 +1,7 @@
 import random
 import ./holders { HeldView }
 import ./model { Outcome, Placed, expected_outcome }
-import ./samples { combined, on_cookie, random_log }
+import ./samples { combined, moment, morning, on_cookie, polling, random_log }
 
 // Gives each session's account, or ? if it has none, and its pages.
 fn outline(logs: [Events]) -> List<Text> {
@@ -37,7 +37,7 @@ test "an account isn't confused with a cookie of the same name" {
 }
 
 test "a page that refreshes itself doesn't keep a sitting alive" {
-  refreshes = List.filled_by(10, at => "{10 + 10 * at}/live").join(" ")
+  refreshes = polling("/live", 10, first_minute: 10, minutes_apart: 10)
   log = on_cookie("c", "0+ann 1/a {refreshes} 104/b 105+bob")
   expect outline([log]) == ["ann /a", "bob /b"]
 }
@@ -92,7 +92,7 @@ test "adding a late sign-out to a random log changes nothing" {
     log = random_log(edit rng)
     rules = Rules { pause: 1m * (1 + rng.below(6)), robot_run: 3 }
     known = rng.choice(log.signs) else continue
-    added = Sign { ..known, is_in: false, time: Moment.epoch() + 1m * rng.below(24) }
+    added = Sign { ..known, is_in: false, time: moment(morning) + 1m * rng.below(24) }
     if not model.is_late(added, log.signs) { continue }
     expect stitch(Events { ..log, signs: log.signs + [added] }, rules) == stitch(log, rules)
     late_count += 1
@@ -107,7 +107,7 @@ test "adding a repeat sign-out to a random log changes nothing" {
     log = random_log(edit rng)
     rules = Rules { pause: 1m * (1 + rng.below(6)), robot_run: 3 }
     known = rng.choice(log.signs) else continue
-    added = Sign { ..known, is_in: false, time: Moment.epoch() + 1m * rng.below(24) }
+    added = Sign { ..known, is_in: false, time: moment(morning) + 1m * rng.below(24) }
     if not model.is_repeat(added, log.signs) { continue }
     expect stitch(Events { ..log, signs: log.signs + [added] }, rules) == stitch(log, rules)
     if not model.is_late(added, log.signs) { not_late_count += 1 }
