@@ -5,9 +5,9 @@ import time { Timestamp }
 import server/scenarios { CommandResult, run_command }
 import ./holders { Doubt, JoinReason }
 import ./events { Events, View }
-import ./model { Placed, expected_outcome }
+import ./model { Outcome, Placed, expected_outcome }
 import ./samples {
-  json_lines, moment, morning, on_cookie, one_view, polling, random_address, random_log,
+  json_lines, moment, morning, on_cookie, one_view, polling, random_log_of_addresses, random_log,
 }
 import ./table_model { expected_merged_rows, expected_rows }
 
@@ -592,20 +592,49 @@ fn robot_json(views: [View]) -> Text {
   ].join(",")
 }
 
+// A random log's shuffled lines, some random options, and what the model makes of the two.
+data Trial { input: Text, options: Text, pause: Duration, outcome: Outcome }
+
+fn random_trials(seed: u64, draw_log: fn(edit random.Rng) -> Events) -> List<Trial> {
+  var rng = random.new(seed), trials = List<Trial>()
+  for _ in 0..300 {
+    log = draw_log(edit rng)
+    (pause, robot_run) = (1m * (1 + rng.below(6)), 3 + rng.below(2))
+    var lines: List<Text> = json_lines([log]).lines().map(line => copy line)
+    rng.shuffle(edit lines)
+    trials.push(Trial {
+      input: lines.join("\n"),
+      options: "--pause {pause} --robot-run {robot_run}",
+      pause,
+      outcome: expected_outcome(log, pause, robot_run),
+    })
+  }
+
+  trials
+}
+
+fn headings(outcome: Outcome) -> List<Text> {
+  sessions = List.filled_by(outcome.sessions.size, at => {
+    account = outcome.sessions[at][0].account
+    name: Text = if account is some(id) { "account {id}" } else { "anonymous" }
+    "Session {at + 1}: {name}"
+  })
+
+  robots = List.filled_by(outcome.robots.size, at => {
+    "Robot {at + 1}: cookie {outcome.robots[at][0].cookie}"
+  })
+
+  sessions + robots
+}
+
 // The proofs begin after the lines are read and end before anything is printed, so this covers
 // both.
 test "the command prints what the model gives, for shuffled lines" with scenarios {
   set_time_limit(120s)
   with_tool(() => {
-    var rng = random.new(2), robot_count = 0
-    for _ in 0..300 {
-      log = random_log(edit rng)
-      (minutes, run) = (1 + rng.below(6), 3 + rng.below(2))
-      expected = expected_outcome(log, 1m * minutes, run)
-      var lines: List<Text> = json_lines([log]).lines().map(line => copy line)
-      rng.shuffle(edit lines)
-      (options, input) = ("--pause {minutes}m --robot-run {run}", lines.join("\n"))
-
+    var robot_count = 0
+    for trial in random_trials(2, (edit rng) => random_log(edit rng)) {
+      Trial { input, options, outcome: expected, .. } = trial
       printed = expected.sessions.map(session => session_json(session))
         + expected.robots.map(views => robot_json(views))
       expect run_command("{options} --json", input: input)
@@ -613,23 +642,10 @@ test "the command prints what the model gives, for shuffled lines" with scenario
 
       // The text has a heading for each session and robot, and a reason for each view.
       text = run_command(options, input: input).stdout.lines()
-      headings = List.filled_by(expected.sessions.size, at => {
-        name: Text = if expected.sessions[at][0].account is some(id) {
-          "account {id}"
-        } else {
-          "anonymous"
-        }
-
-        "Session {at + 1}: {name}"
-      })
-        + List.filled_by(expected.robots.size, at => {
-          "Robot {at + 1}: cookie {expected.robots[at][0].cookie}"
-        })
-
       expect text
           .filter(line => line.starts_with("Session") or line.starts_with("Robot"))
           .join("\n")
-        == headings.join("\n")
+        == headings(expected).join("\n")
       explained = text
         .filter(line => line.contains(" on "))
         .sum(line => line.trim().cut(' ').0.to_int() else panic("a count"))
@@ -1020,15 +1036,10 @@ test "each table is the model's, for shuffled lines on both sides of midnight" w
     ("day --zone Asia/Kolkata", "2027-01-04T18:18:00Z", 330m),
   )
   with_tool(() => {
-    var rng = random.new(4), used_columns = Set<Int>()
-    for _ in 0..300 {
-      log = random_log(edit rng, start)
-      (minutes, run) = (1 + rng.below(6), 3 + rng.below(2))
-      rows = expected_rows(expected_outcome(log, 1m * minutes, run), 1m * minutes, offset)
-      var lines: List<Text> = json_lines([log]).lines().map(line => copy line)
-      rng.shuffle(edit lines)
-      options = "--by {grouping} --pause {minutes}m --robot-run {run}"
-      expect run_command(options, input: lines.join("\n"))
+    var used_columns = Set<Int>()
+    for trial in random_trials(4, (edit rng) => random_log(edit rng, start)) {
+      rows = expected_rows(trial.outcome, trial.pause, offset)
+      expect run_command("--by {grouping} {trial.options}", input: trial.input)
         == printed_table(grouping.cut(' ').0, rows.map(row => row[..]))
 
       for column, value in rows[rows.size - 1].words().list() {
@@ -1043,20 +1054,13 @@ test "each table is the model's, for shuffled lines on both sides of midnight" w
 test "a merged table is the model's for shuffled lines, and keeps the total" with scenarios {
   set_time_limit(120s)
   with_tool(() => {
-    var rng = random.new(5), rows_saved = 0
-    for _ in 0..300 {
-      var log = random_log(edit rng)
-      for edit view in log.views { view.page = random_address(edit rng) }
-      (minutes, run) = (1 + rng.below(6), 3 + rng.below(2))
-      rows = expected_merged_rows(expected_outcome(log, 1m * minutes, run), 1m * minutes)
-      var lines: List<Text> = json_lines([log]).lines().map(line => copy line)
-      rng.shuffle(edit lines)
-      (options, input) = ("--by page --pause {minutes}m --robot-run {run}", lines.join("\n"))
-
-      merged = run_command("{options} --merge-pages", input: input)
+    var rows_saved = 0
+    for trial in random_trials(5, (edit rng) => random_log_of_addresses(edit rng)) {
+      rows = expected_merged_rows(trial.outcome, trial.pause)
+      merged = run_command("--by page --merge-pages {trial.options}", input: trial.input)
       expect merged == printed_table("page", rows.map(row => row[..]))
 
-      apart = run_command(options, input: input)
+      apart = run_command("--by page {trial.options}", input: trial.input)
       expect merged.stdout.lines().last() == apart.stdout.lines().last()
       rows_saved += apart.stdout.count("\n") - merged.stdout.count("\n")
     }

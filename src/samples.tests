@@ -64,10 +64,16 @@ pub fn random_log(edit rng: random.Rng, start: Str = morning) -> Events {
 }
 
 // One of many ways to write a few pages, or something that's nearly one of them.
-pub fn random_address(edit rng: random.Rng) -> Text {
+fn random_address(edit rng: random.Rng) -> Text {
   stem = ["", "/a", "/A", "/a", "/B", "/b", "//a", "/é", "/É"][rng.below(9)]
   ending = ["", "", "?", "?ad=/1#b", "#Top?x/"][rng.below(5)]
   "{stem}{"/".repeat(rng.below(3))}{ending}"
+}
+
+pub fn random_log_of_addresses(edit rng: random.Rng) -> Events {
+  var log = random_log(edit rng)
+  for edit view in log.views { view.page = random_address(edit rng) }
+  log
 }
 
 fn json_line(kind: Str, time: Moment, cookie: Str, field: Str, value: Str) -> Text {
