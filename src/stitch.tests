@@ -86,34 +86,20 @@ test "random logs match the model, in any order, and reach every reason" {
   expect robot_count > 100
 }
 
-test "adding a late sign-out to a random log changes nothing" {
-  var rng = random.new(3), late_count = 0
+test "adding a late or a repeat sign-out to a random log changes nothing" {
+  var rng = random.new(each(3, 6)), late_count = 0, repeat_only_count = 0
   for _ in 0..1000 {
     log = random_log(edit rng)
     rules = Rules { pause: 1m * (1 + rng.below(6)), robot_run: 3 }
     known = rng.choice(log.signs) else continue
     added = Sign { ..known, is_in: false, time: moment(morning) + 1m * rng.below(24) }
-    if not model.is_late(added, log.signs) { continue }
+    is_late = model.is_late(added, log.signs)
+    if not is_late and not model.is_repeat(added, log.signs) { continue }
     expect stitch(Events { ..log, signs: log.signs + [added] }, rules) == stitch(log, rules)
-    late_count += 1
+    if is_late { late_count += 1 } else { repeat_only_count += 1 }
   }
 
-  expect late_count > 20
-}
-
-test "adding a repeat sign-out to a random log changes nothing" {
-  var rng = random.new(6), not_late_count = 0
-  for _ in 0..1000 {
-    log = random_log(edit rng)
-    rules = Rules { pause: 1m * (1 + rng.below(6)), robot_run: 3 }
-    known = rng.choice(log.signs) else continue
-    added = Sign { ..known, is_in: false, time: moment(morning) + 1m * rng.below(24) }
-    if not model.is_repeat(added, log.signs) { continue }
-    expect stitch(Events { ..log, signs: log.signs + [added] }, rules) == stitch(log, rules)
-    if not model.is_late(added, log.signs) { not_late_count += 1 }
-  }
-
-  expect not_late_count > 50
+  expect late_count > 20 and repeat_only_count > 50
 }
 
 test "any log at all matches the model" (log: Events, pause: Pause) {
