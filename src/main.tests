@@ -657,11 +657,31 @@ test "the command prints what the model gives, for shuffled lines" with scenario
   })
 }
 
-const columns = "visits accounts anonymous bounces mean_seconds exits views robot_views by_cookie less_robots less_joined plus_split"
+const columns: List<Text> = [
+  "visits", "accounts", "anonymous", "bounces", "mean_seconds", "exits", "views", "robot_views",
+  "by_cookie", "less_robots", "less_joined", "plus_split",
+]
 
 // Each row is given with a space for each tab.
 fn printed_table(heading: Str, rows: [Str]) -> CommandResult {
-  CommandResult { stdout: "{heading} {columns}\n{rows.join("\n")}\n".replace(" ", "\t") }
+  CommandResult { stdout: "{heading} {columns.join(" ")}\n{rows.join("\n")}\n".replace(" ", "\t") }
+}
+
+// The same rows with --json. A name is given as it is between its quotes, with any escapes.
+fn printed_json_table(kind: Str, rows: [Str]) -> CommandResult {
+  var stdout = ""
+  for row in rows {
+    (name, some(values)) = row.cut(' ') else panic("a name and its values")
+    stdout += "\{\"type\":"
+    stdout += if name == "total" { `"total"` } else { "\"{kind}\",\"{kind}\":\"{name}\"" }
+    for at, value in values.replace("-", "null").words().list() {
+      stdout += ",\"{columns[at]}\":{value}"
+    }
+
+    stdout += "}\n"
+  }
+
+  CommandResult { stdout }
 }
 
 // Ann uses two devices, Bob takes over one of them, and there's a robot and a stranger.
@@ -804,15 +824,14 @@ test "--json gives each day as an object, with a day of 25 hours as one" with sc
     one_view("2027-11-08T04:59:58.600000Z", "a", "/x"),
     one_view("2027-11-08T05:00:00Z", "c"),
   ])
-  expected = [
-    `{"type":"day","day":"2027-11-06","visits":1,"accounts":1,"anonymous":0,"bounces":1,"mean_seconds":0,"exits":1,"views":1,"robot_views":0,"by_cookie":1,"less_robots":0,"less_joined":0,"plus_split":0}`,
-    `{"type":"day","day":"2027-11-07","visits":2,"accounts":1,"anonymous":1,"bounces":0,"mean_seconds":2,"exits":2,"views":4,"robot_views":0,"by_cookie":2,"less_robots":0,"less_joined":0,"plus_split":0}`,
-    `{"type":"day","day":"2027-11-08","visits":1,"accounts":0,"anonymous":1,"bounces":1,"mean_seconds":0,"exits":1,"views":1,"robot_views":0,"by_cookie":1,"less_robots":0,"less_joined":0,"plus_split":0}`,
-    `{"type":"total","visits":4,"accounts":1,"anonymous":2,"bounces":2,"mean_seconds":1,"exits":4,"views":6,"robot_views":0,"by_cookie":4,"less_robots":0,"less_joined":0,"plus_split":0}`,
-  ].join("\n")
+  expected = printed_json_table("day", [
+    "2027-11-06 1 1 0 1 0 1 1 0 1 0 0 0",
+    "2027-11-07 2 1 1 0 2 2 4 0 2 0 0 0",
+    "2027-11-08 1 0 1 1 0 1 1 0 1 0 0 0",
+    "total 4 1 2 2 1 4 6 0 4 0 0 0",
+  ])
   with_tool(() => {
-    expect run_command("--by day --zone America/New_York --json", input: input)
-      == CommandResult { stdout: "{expected}\n" }
+    expect run_command("--by day --zone America/New_York --json", input: input) == expected
   })
 }
 
@@ -823,16 +842,15 @@ test "--json keeps a page exactly, and has null for no mean" with scenarios {
     one_view("2027-01-04T10:00:00Z", "x", "/Z\tz"),
     on_cookie("y", "59:30+ann 60/a"),
   ])
-  expected = [
-    `{"type":"page","page":"/b","visits":2,"accounts":0,"anonymous":2,"bounces":1,"mean_seconds":0,"exits":2,"views":3,"robot_views":0,"by_cookie":1,"less_robots":0,"less_joined":0,"plus_split":1}`,
-    `{"type":"page","page":"/Z\tz","visits":1,"accounts":1,"anonymous":0,"bounces":0,"mean_seconds":0,"exits":0,"views":1,"robot_views":0,"by_cookie":1,"less_robots":0,"less_joined":0,"plus_split":0}`,
-    `{"type":"page","page":"/a","visits":0,"accounts":0,"anonymous":0,"bounces":0,"mean_seconds":null,"exits":1,"views":1,"robot_views":0,"by_cookie":1,"less_robots":0,"less_joined":1,"plus_split":0}`,
-    `{"type":"page","page":"/poll","visits":0,"accounts":0,"anonymous":0,"bounces":0,"mean_seconds":null,"exits":0,"views":0,"robot_views":3,"by_cookie":1,"less_robots":1,"less_joined":0,"plus_split":0}`,
-    `{"type":"total","visits":3,"accounts":1,"anonymous":2,"bounces":1,"mean_seconds":0,"exits":3,"views":5,"robot_views":3,"by_cookie":4,"less_robots":1,"less_joined":1,"plus_split":1}`,
-  ].join("\n")
+  expected = printed_json_table("page", [
+    "/b 2 0 2 1 0 2 3 0 1 0 0 1",
+    `/Z\tz 1 1 0 0 0 0 1 0 1 0 0 0`,
+    "/a 0 0 0 0 - 1 1 0 1 0 1 0",
+    "/poll 0 0 0 0 - 0 0 3 1 1 0 0",
+    "total 3 1 2 1 0 3 5 3 4 1 1 1",
+  ])
   with_tool(() => {
-    expect run_command("--by page --json --pause 10m --robot-run 3", input: input)
-      == CommandResult { stdout: "{expected}\n" }
+    expect run_command("--by page --json --pause 10m --robot-run 3", input: input) == expected
   })
 }
 
@@ -906,14 +924,14 @@ test "no field of a text table opens a quoted cell or a formula, whatever the pa
 
 test "--json and the ordinary report add no apostrophe" with scenarios {
   input = bounces_on(["=1+1", `"x`, ""])
-  expected = [
-    `{"type":"page","page":"","visits":1,"accounts":0,"anonymous":1,"bounces":1,"mean_seconds":0,"exits":1,"views":1,"robot_views":0,"by_cookie":1,"less_robots":0,"less_joined":0,"plus_split":0}`,
-    `{"type":"page","page":"\"x","visits":1,"accounts":0,"anonymous":1,"bounces":1,"mean_seconds":0,"exits":1,"views":1,"robot_views":0,"by_cookie":1,"less_robots":0,"less_joined":0,"plus_split":0}`,
-    `{"type":"page","page":"=1+1","visits":1,"accounts":0,"anonymous":1,"bounces":1,"mean_seconds":0,"exits":1,"views":1,"robot_views":0,"by_cookie":1,"less_robots":0,"less_joined":0,"plus_split":0}`,
-    `{"type":"total","visits":3,"accounts":0,"anonymous":3,"bounces":3,"mean_seconds":0,"exits":3,"views":3,"robot_views":0,"by_cookie":3,"less_robots":0,"less_joined":0,"plus_split":0}`,
-  ].join("\n")
+  expected = printed_json_table("page", [
+    " 1 0 1 1 0 1 1 0 1 0 0 0",
+    `\"x 1 0 1 1 0 1 1 0 1 0 0 0`,
+    "=1+1 1 0 1 1 0 1 1 0 1 0 0 0",
+    "total 3 0 3 3 0 3 3 0 3 0 0 0",
+  ])
   with_tool(() => {
-    expect run_command("--by page --json", input: input) == CommandResult { stdout: "{expected}\n" }
+    expect run_command("--by page --json", input: input) == expected
     expect run_command("", input: input).stdout.contains("  entry =1+1\n  exit  =1+1\n")
   })
 }
@@ -952,14 +970,13 @@ test "a robot's view can name a merged row" with scenarios {
     on_cookie("monitor", List.filled_by(10, at => "{at}/Status/?n={at}").join(" ")),
     on_cookie("pc", "16:40/status 17:25/help"),
   ])
-  expected = [
-    `{"type":"page","page":"/Status/","visits":1,"accounts":0,"anonymous":1,"bounces":0,"mean_seconds":45,"exits":0,"views":1,"robot_views":10,"by_cookie":2,"less_robots":1,"less_joined":0,"plus_split":0}`,
-    `{"type":"page","page":"/help","visits":0,"accounts":0,"anonymous":0,"bounces":0,"mean_seconds":null,"exits":1,"views":1,"robot_views":0,"by_cookie":0,"less_robots":0,"less_joined":0,"plus_split":0}`,
-    `{"type":"total","visits":1,"accounts":0,"anonymous":1,"bounces":0,"mean_seconds":45,"exits":1,"views":2,"robot_views":10,"by_cookie":2,"less_robots":1,"less_joined":0,"plus_split":0}`,
-  ].join("\n")
+  expected = printed_json_table("page", [
+    "/Status/ 1 0 1 0 45 0 1 10 2 1 0 0",
+    "/help 0 0 0 0 - 1 1 0 0 0 0 0",
+    "total 1 0 1 0 45 1 2 10 2 1 0 0",
+  ])
   with_tool(() => {
-    expect run_command("--by page --merge-pages --json", input: input)
-      == CommandResult { stdout: "{expected}\n" }
+    expect run_command("--by page --merge-pages --json", input: input) == expected
   })
 }
 
@@ -975,12 +992,12 @@ test "merging changes no entry or exit, and makes no bounce" with scenarios {
 
 test "an empty path is named /, and only --json keeps control characters" with scenarios {
   input = bounces_on(["#top", "/", "/A\tb?x", "/a\tB/", "/A\nb"])
-  as_json = [
-    `{"type":"page","page":"/","visits":2,"accounts":0,"anonymous":2,"bounces":2,"mean_seconds":0,"exits":2,"views":2,"robot_views":0,"by_cookie":2,"less_robots":0,"less_joined":0,"plus_split":0}`,
-    `{"type":"page","page":"/A\tb","visits":2,"accounts":0,"anonymous":2,"bounces":2,"mean_seconds":0,"exits":2,"views":2,"robot_views":0,"by_cookie":2,"less_robots":0,"less_joined":0,"plus_split":0}`,
-    `{"type":"page","page":"/A\nb","visits":1,"accounts":0,"anonymous":1,"bounces":1,"mean_seconds":0,"exits":1,"views":1,"robot_views":0,"by_cookie":1,"less_robots":0,"less_joined":0,"plus_split":0}`,
-    `{"type":"total","visits":5,"accounts":0,"anonymous":5,"bounces":5,"mean_seconds":0,"exits":5,"views":5,"robot_views":0,"by_cookie":5,"less_robots":0,"less_joined":0,"plus_split":0}`,
-  ].join("\n")
+  as_json = printed_json_table("page", [
+    "/ 2 0 2 2 0 2 2 0 2 0 0 0",
+    `/A\tb 2 0 2 2 0 2 2 0 2 0 0 0`,
+    `/A\nb 1 0 1 1 0 1 1 0 1 0 0 0`,
+    "total 5 0 5 5 0 5 5 0 5 0 0 0",
+  ])
   as_text = printed_table("page", [
     "/ 2 0 2 2 0 2 2 0 2 0 0 0",
     "/A\u{fffd}b 2 0 2 2 0 2 2 0 2 0 0 0",
@@ -988,8 +1005,7 @@ test "an empty path is named /, and only --json keeps control characters" with s
     "total 5 0 5 5 0 5 5 0 5 0 0 0",
   ])
   with_tool(() => {
-    expect run_command("--by page --merge-pages --json", input: input)
-      == CommandResult { stdout: "{as_json}\n" }
+    expect run_command("--by page --merge-pages --json", input: input) == as_json
     expect run_command("--by page --merge-pages", input: input) == as_text
   })
 }
