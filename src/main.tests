@@ -1,23 +1,24 @@
-// These tests run the real main on a simulated machine.
-import json { Json }
+// These tests, and those in command/, run the real main on a simulated machine.
+import json
 import random
 import time { Timestamp }
 import server/scenarios { CommandResult, run_command }
-import ./holders { Doubt, JoinReason }
 import ./events { Events, View }
+import ./holders { Doubt, JoinReason }
 import ./model { Outcome, Placed, expected_outcome }
 import ./samples {
-  json_lines, moment, morning, on_cookie, one_view, polling, random_log_of_addresses, random_log,
+  json_lines, morning, on_cookie, one_view, polling, random_log, random_log_of_addresses,
 }
 import ./table_model { expected_merged_rows, expected_rows }
+import ./command/printed_tables { printed_table }
 
-const laptop = """
+pub const laptop = """
   \{"type":"view","time":"2027-01-04T09:00:00Z","cookie":"laptop","page":"/"}
   \{"type":"sign_in","time":"2027-01-04T09:01:00Z","cookie":"laptop","account":"ann"}
   \{"type":"view","time":"2027-01-04T09:02:00Z","cookie":"laptop","page":"/cart"}
   """
 
-const phone = """
+pub const phone = """
   \{"type":"sign_in","time":"2027-01-04T09:10:00Z","cookie":"phone","account":"ann"}
   \{"type":"view","time":"2027-01-04T09:12:30Z","cookie":"phone","page":"/paid"}
   """
@@ -35,7 +36,11 @@ const report = """
 
   """
 
-fn with_tool(scene: fn()) {
+const sample: [u8] = embed "../sample.jsonl"
+const readme: [u8] = embed "../README.md"
+
+// Runs a scene on a machine that has the files laptop and phone, and one called bad.
+pub fn with_tool(scene: fn()) {
   files = [("laptop", laptop), ("phone", phone), ("bad", "\n\{\"type\":\"view\"}\n")]
   scenarios.run(main, autostart: false, files: files.map(x => (x.0, x.1.bytes)), scene)
 }
@@ -657,393 +662,6 @@ test "the command prints what the model gives, for shuffled lines" with scenario
   })
 }
 
-const columns: List<Text> = [
-  "visits", "accounts", "anonymous", "bounces", "mean_seconds", "exits", "views", "robot_views",
-  "by_cookie", "less_robots", "less_joined", "plus_split",
-]
-
-// Each row is given with a space for each tab.
-fn printed_table(heading: Str, rows: [Str]) -> CommandResult {
-  CommandResult { stdout: "{heading} {columns.join(" ")}\n{rows.join("\n")}\n".replace(" ", "\t") }
-}
-
-// The same rows with --json. A name is given as it is between its quotes, with any escapes.
-fn printed_json_table(kind: Str, rows: [Str]) -> CommandResult {
-  var stdout = ""
-  for row in rows {
-    (name, some(values)) = row.cut(' ') else panic("a name and its values")
-    stdout += "\{\"type\":"
-    stdout += if name == "total" { `"total"` } else { "\"{kind}\",\"{kind}\":\"{name}\"" }
-    for at, value in values.replace("-", "null").words().list() {
-      stdout += ",\"{columns[at]}\":{value}"
-    }
-
-    stdout += "}\n"
-  }
-
-  CommandResult { stdout }
-}
-
-// Ann uses two devices, Bob takes over one of them, and there's a robot and a stranger.
-fn busy_day() -> Text {
-  json_lines([
-    on_cookie("laptop", "0/ 2/shoes 3+ann 4/cart 20+bob 21/orders 22:01/shoes"),
-    on_cookie("phone", "15/mail 15:20+ann 18:30/paid"),
-    on_cookie("monitor", polling("/health", 10, first_minute: 60, minutes_apart: 5)),
-    on_cookie("tablet", "180/"),
-  ])
-}
-
-test "--by page has a row for each page, by most visits and then by name" with scenarios {
-  expected = printed_table("page", [
-    "/ 2 1 1 1 555 1 2 0 2 0 0 0",
-    "/orders 1 1 0 0 61 0 1 0 0 0 0 1",
-    "/cart 0 0 0 0 - 0 1 0 0 0 0 0",
-    "/health 0 0 0 0 - 0 0 10 1 1 0 0",
-    "/mail 0 0 0 0 - 0 1 0 1 0 1 0",
-    "/paid 0 0 0 0 - 1 1 0 0 0 0 0",
-    "/shoes 0 0 0 0 - 1 2 0 0 0 0 0",
-    "total 3 2 1 1 390 3 8 10 4 1 1 1",
-  ])
-  with_tool(() => expect run_command("--by page", input: busy_day()) == expected)
-}
-
-test "a log with no views gives the header and the total" with scenarios {
-  input = each("", json_lines([on_cookie("pc", "0+ann")]))
-  by = each("day", "page")
-  expected = printed_table(by, ["total 0 0 0 0 - 0 0 0 0 0 0 0"])
-  with_tool(() => expect run_command("--by {by}", input: input) == expected)
-}
-
-test "pages keep their own rows, in the order of their bytes, however they're shown"
-    with scenarios {
-  pages = ["", "/\t2", "/\n1", "/\u{1b}1", "/A", "/a", "/\u{fffd}1", "/\u{1f600}", "total"]
-  shown = ["", "/?2", "/?1", "/?1", "/A", "/a", "/?1", "/\u{1f600}", "total"]
-  input = json_lines(pages.reversed().map(page => one_view(morning, "c", page)))
-  with_tool(() => {
-    lines = run_command("--by page", input: input).stdout.lines()
-    expect lines.map(line => line.cut('\t').0.replace("\u{fffd}", "?")).join(" ")
-      == "page {shown.join(" ")} total"
-    expect lines.all(line => line.count("\t") == 12)
-  })
-}
-
-test "an invalid line prints no table" with scenarios {
-  with_tool(() => expect run_command("--by page laptop bad") == run_command("laptop bad"))
-}
-
-test "--by day shows where the difference from the count by cookie went" with scenarios {
-  expected = printed_table("day", [
-    "2027-01-04 3 2 1 1 390 3 8 10 4 1 1 1",
-    "total 3 2 1 1 390 3 8 10 4 1 1 1",
-  ])
-  with_tool(() => expect run_command("--by day", input: busy_day()) == expected)
-}
-
-test "a visit isn't cut at the zone's midnight, and only days with views have rows" with scenarios {
-  monday = json_lines([
-    one_view("2027-01-02T12:00:00Z", "kiosk"),
-    on_cookie("pc", "0/ 9:59/cart", start: "2027-01-04T22:50:00Z"),
-  ])
-  midnight = "2027-01-04T23:00:00Z"
-  tuesday = json_lines([
-    on_cookie("pc", "0/pay 0+ann 3420+ann", start: midnight),
-    on_cookie("phone", "4+ann 5/paid", start: midnight),
-  ])
-  expected = printed_table("day", [
-    "2027-01-02 1 0 1 1 0 1 1 0 1 0 0 0",
-    "2027-01-04 1 1 0 0 900 0 2 0 1 0 0 0",
-    "2027-01-05 0 0 0 0 - 1 2 0 1 0 1 0",
-    "total 2 1 1 1 450 2 5 0 3 0 1 0",
-  ])
-  files = [("mon.jsonl", monday.bytes), ("tue.jsonl", tuesday.bytes)]
-  scenarios.run(main, autostart: false, files: files, () => {
-    expect run_command("--by day --zone Europe/Berlin tue.jsonl mon.jsonl") == expected
-  })
-}
-
-test "a day has one row, even if the clocks go back into it" with scenarios {
-  // At a minute past midnight, the clocks went back an hour.
-  input = json_lines([on_cookie("c", "0/ 1:30/ 5/", start: "2006-10-29T02:29:00Z")])
-  expected = printed_table("day", [
-    "2006-10-28 1 0 1 0 300 1 2 0 1 0 0 0",
-    "2006-10-29 0 0 0 0 - 0 1 0 0 0 0 0",
-    "total 1 0 1 0 300 1 3 0 1 0 0 0",
-  ])
-  with_tool(() => expect run_command("--by day --zone America/St_Johns", input: input) == expected)
-}
-
-test "a wrong --by or --zone is named, before any input is read" with scenarios {
-  unknown = "--zone: must be the name of an IANA time zone, such as Europe/Berlin"
-  (options, message) = each(
-    ("--by week", "--by has to be one of day, page"),
-    ("--by day --zone Europe/Atlantis", unknown),
-    ("--by day --zone europe/berlin", unknown),
-    ("--by day --zone=", unknown),
-    ("--zone UTC", "--zone can only be used with --by day"),
-    ("--by page --zone UTC", "--zone can only be used with --by day"),
-  )
-  with_tool(() => {
-    result = run_command("{options} bad")
-    expect result.exit_code == 2 and result.stdout == ""
-    expect result.stderr.contains(message)
-  })
-}
-
-fn dateless(time: Str) -> CommandResult {
-  message = "the page view at {time} has a date outside the years 0 to 9999 in this zone"
-  CommandResult { exit_code: 1, stderr: "visits: {message}\n" }
-}
-
-test "a view whose date in the zone is out of range stops the run" with scenarios {
-  (name, time) =
-    each(("Asia/Tokyo", "9999-12-31T23:59:59Z"), ("America/New_York", "0000-01-01T00:00:00.5Z"))
-  input = json_lines([one_view(morning, "pc"), one_view(time, "pc")])
-  with_tool(() => {
-    expect run_command("--by day --zone {name}", input: input) == dateless(time)
-    expect run_command("--by day", input: input).stdout.contains("\n{time[..10]}\t1\t")
-  })
-}
-
-test "the earliest view with no date is named, even a robot's, but never a sign" with scenarios {
-  start = "9999-12-31T20:00:00Z"
-  input = json_lines([on_cookie("a", "0+ann 5/", start), on_cookie("bot", "1/ 2/ 3/", start)])
-  with_tool(() => {
-    expect run_command("--by day --zone Asia/Tokyo --robot-run 3", input: input)
-      == dateless("9999-12-31T20:01:00Z")
-  })
-}
-
-test "--json gives each day as an object, with a day of 25 hours as one" with scenarios {
-  input = json_lines([
-    on_cookie("a", "0+ann", start: "2027-11-07T03:00:00Z"),
-    one_view("2027-11-07T03:59:59Z", "a"),
-    one_view("2027-11-07T04:00:00Z", "b"),
-    one_view("2027-11-07T04:00:01.600000Z", "b", "/x"),
-    one_view("2027-11-08T04:59:56Z", "a"),
-    one_view("2027-11-08T04:59:58.600000Z", "a", "/x"),
-    one_view("2027-11-08T05:00:00Z", "c"),
-  ])
-  expected = printed_json_table("day", [
-    "2027-11-06 1 1 0 1 0 1 1 0 1 0 0 0",
-    "2027-11-07 2 1 1 0 2 2 4 0 2 0 0 0",
-    "2027-11-08 1 0 1 1 0 1 1 0 1 0 0 0",
-    "total 4 1 2 2 1 4 6 0 4 0 0 0",
-  ])
-  with_tool(() => {
-    expect run_command("--by day --zone America/New_York --json", input: input) == expected
-  })
-}
-
-test "--json keeps a page exactly, and has null for no mean" with scenarios {
-  input = json_lines([
-    on_cookie("k", "0/poll 1/poll 2/poll 2:20/b 12:20/b 12:20/b"),
-    on_cookie("x", "59+ann"),
-    one_view("2027-01-04T10:00:00Z", "x", "/Z\tz"),
-    on_cookie("y", "59:30+ann 60/a"),
-  ])
-  expected = printed_json_table("page", [
-    "/b 2 0 2 1 0 2 3 0 1 0 0 1",
-    `/Z\tz 1 1 0 0 0 0 1 0 1 0 0 0`,
-    "/a 0 0 0 0 - 1 1 0 1 0 1 0",
-    "/poll 0 0 0 0 - 0 0 3 1 1 0 0",
-    "total 3 1 2 1 0 3 5 3 4 1 1 1",
-  ])
-  with_tool(() => {
-    expect run_command("--by page --json --pause 10m --robot-run 3", input: input) == expected
-  })
-}
-
-test "--json gives just the total for a log with no views" with scenarios {
-  total = `{"type":"total","visits":0,"accounts":0,"anonymous":0,"bounces":0,"mean_seconds":null,"exits":0,"views":0,"robot_views":0,"by_cookie":0,"less_robots":0,"less_joined":0,"plus_split":0}`
-  with_tool(() => expect run_command("--by day --json") == CommandResult { stdout: "{total}\n" })
-}
-
-// Ann and a stranger reach two pages by seven addresses.
-fn ad_clicks() -> Text {
-  json_lines([
-    on_cookie("laptop", "0/Shoes?gclid=1 0:30+ann 1/cart 120/shoes?gclid=2 120:30/shoes?page=2"),
-    on_cookie("phone", "3:20/shoes/#sizes 3:30+ann 5:01/cart/?step=2"),
-    on_cookie("tablet", "60/SHOES"),
-  ])
-}
-
-test "--merge-pages counts each column over the merged row, and keeps the total" with scenarios {
-  total = "total 3 1 1 1 110 3 7 0 4 0 1 0"
-  merged = printed_table("page", [
-    "/Shoes 3 1 1 1 110 2 5 0 4 0 1 0",
-    "/cart 0 0 0 0 - 1 2 0 0 0 0 0",
-    total,
-  ])
-  apart = printed_table("page", [
-    "/SHOES 1 0 1 1 0 1 1 0 1 0 0 0",
-    "/Shoes?gclid=1 1 1 0 0 301 0 1 0 1 0 0 0",
-    "/shoes?gclid=2 1 1 0 0 30 0 1 0 1 0 0 0",
-    "/cart 0 0 0 0 - 0 1 0 0 0 0 0",
-    "/cart/?step=2 0 0 0 0 - 1 1 0 0 0 0 0",
-    "/shoes/#sizes 0 0 0 0 - 0 1 0 1 0 1 0",
-    "/shoes?page=2 0 0 0 0 - 1 1 0 0 0 0 0",
-    total,
-  ])
-  with_tool(() => {
-    expect run_command("--by page --merge-pages", input: ad_clicks()) == merged
-    expect run_command("--by page", input: ad_clicks()) == apart
-  })
-}
-
-// A view of each page in turn, ten seconds apart and each on a cookie of its own.
-fn bounces_on(pages: [Str]) -> Text {
-  json_lines(
-    List.filled_by(pages.size, at => one_view("{moment(morning) + 10s * at}", "c{at}", pages[at]))
-  )
-}
-
-test "a name that a spreadsheet would misread gets an apostrophe, and keeps its place"
-    with scenarios {
-  input = bounces_on(["=1+1", `"x`, "/a=b", "@sum", "-", "+1", "", "'q"])
-  names = ["", `'"x`, "'q", "'+1", "'-", "/a=b", "'=1+1", "'@sum"]
-  rows = names.map(name => "{name} 1 0 1 1 0 1 1 0 1 0 0 0").join("\n")
-  expected = printed_table("page", [rows, "total 8 0 8 8 0 8 8 0 8 0 0 0"])
-  with_tool(() => expect run_command("--by page", input: input) == expected)
-}
-
-test "no field of a text table opens a quoted cell or a formula, whatever the pages"
-    with scenarios {
-  options = each("--by page", "--by page --merge-pages", "--by day")
-  start = each("", " ", "'", "\t", "/\t", "/\n", "/\r", "?", "\u{feff}")
-  pages = List.filled_by(128, code => "{start}{Char(u8(code))}1")
-  with_tool(() => {
-    result = run_command(options, input: bounces_on(pages.map(page => page[..])))
-    expect result.exit_code == 0
-    for line in result.stdout.lines() {
-      expect line.count("\t") == 12 and not line.starts_with("-")
-      for field in line.split('\t') { expect field.get(0) is not some('"' | '=' | '+' | '@') }
-    }
-  })
-}
-
-test "--json and the ordinary report add no apostrophe" with scenarios {
-  input = bounces_on(["=1+1", `"x`, ""])
-  expected = printed_json_table("page", [
-    " 1 0 1 1 0 1 1 0 1 0 0 0",
-    `\"x 1 0 1 1 0 1 1 0 1 0 0 0`,
-    "=1+1 1 0 1 1 0 1 1 0 1 0 0 0",
-    "total 3 0 3 3 0 3 3 0 3 0 0 0",
-  ])
-  with_tool(() => {
-    expect run_command("--by page --json", input: input) == expected
-    expect run_command("", input: input).stdout.contains("  entry =1+1\n  exit  =1+1\n")
-  })
-}
-
-test "a merged row keeps the spelling of its first view's path" with scenarios {
-  input = bounces_on([
-    "/?ad=1",
-    "?ad=1",
-    "//",
-    "",
-    "/Sale/WinterBoots/#top?x",
-    "/sale/winterboots//?next=/a#b",
-    "/sale//winterboots",
-  ])
-  expected = printed_table("page", [
-    "/ 4 0 4 4 0 4 4 0 4 0 0 0",
-    "/Sale/WinterBoots/ 2 0 2 2 0 2 2 0 2 0 0 0",
-    "/sale//winterboots 1 0 1 1 0 1 1 0 1 0 0 0",
-    "total 7 0 7 7 0 7 7 0 7 0 0 0",
-  ])
-  with_tool(() => expect run_command("--by page --merge-pages", input: input) == expected)
-}
-
-test "--merge-pages decodes nothing, and rows that tie go by their names' bytes" with scenarios {
-  input = bounces_on(["/é", "/É", "/a", "/%61", "/Z", "/a%3Fb", "/a "])
-  names = ["/%61", "/Z", "/a", "/a␣", "/a%3Fb", "/É", "/é"]
-  rows = names.map(name => "{name} 1 0 1 1 0 1 1 0 1 0 0 0").join("\n")
-  stdout = printed_table("page", [rows, "total 7 0 7 7 0 7 7 0 7 0 0 0"]).stdout.replace("␣", " ")
-  with_tool(() => {
-    expect run_command("--by page --merge-pages", input: input) == CommandResult { stdout }
-  })
-}
-
-test "a robot's view can name a merged row" with scenarios {
-  input = json_lines([
-    on_cookie("monitor", List.filled_by(10, at => "{at}/Status/?n={at}").join(" ")),
-    on_cookie("pc", "16:40/status 17:25/help"),
-  ])
-  expected = printed_json_table("page", [
-    "/Status/ 1 0 1 0 45 0 1 10 2 1 0 0",
-    "/help 0 0 0 0 - 1 1 0 0 0 0 0",
-    "total 1 0 1 0 45 1 2 10 2 1 0 0",
-  ])
-  with_tool(() => {
-    expect run_command("--by page --merge-pages --json", input: input) == expected
-  })
-}
-
-test "merging changes no entry or exit, and makes no bounce" with scenarios {
-  input = json_lines([on_cookie("pc", "0/Zoo?x=1 0/apes"), on_cookie("tv", "0:10/zoo 0:10/zoo")])
-  expected = printed_table("page", [
-    "/Zoo 2 0 2 0 0 1 3 0 2 0 0 0",
-    "/apes 0 0 0 0 - 1 1 0 0 0 0 0",
-    "total 2 0 2 0 0 2 4 0 2 0 0 0",
-  ])
-  with_tool(() => expect run_command("--by page --merge-pages", input: input) == expected)
-}
-
-test "an empty path is named /, and only --json keeps control characters" with scenarios {
-  input = bounces_on(["#top", "/", "/A\tb?x", "/a\tB/", "/A\nb"])
-  as_json = printed_json_table("page", [
-    "/ 2 0 2 2 0 2 2 0 2 0 0 0",
-    `/A\tb 2 0 2 2 0 2 2 0 2 0 0 0`,
-    `/A\nb 1 0 1 1 0 1 1 0 1 0 0 0`,
-    "total 5 0 5 5 0 5 5 0 5 0 0 0",
-  ])
-  as_text = printed_table("page", [
-    "/ 2 0 2 2 0 2 2 0 2 0 0 0",
-    "/A\u{fffd}b 2 0 2 2 0 2 2 0 2 0 0 0",
-    "/A\u{fffd}b 1 0 1 1 0 1 1 0 1 0 0 0",
-    "total 5 0 5 5 0 5 5 0 5 0 0 0",
-  ])
-  with_tool(() => {
-    expect run_command("--by page --merge-pages --json", input: input) == as_json
-    expect run_command("--by page --merge-pages", input: input) == as_text
-  })
-}
-
-test "the home page's merged row is named /, and is ordered by that name" with scenarios {
-  input = bounces_on(["?ad=1", "/", "+A?x=1", "+a/", "/b"])
-  expected = printed_table("page", [
-    "'+A 2 0 2 2 0 2 2 0 2 0 0 0",
-    "/ 2 0 2 2 0 2 2 0 2 0 0 0",
-    "/b 1 0 1 1 0 1 1 0 1 0 0 0",
-    "total 5 0 5 5 0 5 5 0 5 0 0 0",
-  ])
-  with_tool(() => expect run_command("--by page --merge-pages", input: input) == expected)
-}
-
-test "a row's first view goes by time, cookie and whole page, and never by line" with scenarios {
-  (first, second, name) = each(
-    (on_cookie("b", "0/shoes"), on_cookie("a", "1/SHOES"), "/shoes"),
-    (on_cookie("a", "0/shoes"), on_cookie("b", "0/SHOES"), "/shoes"),
-    (on_cookie("a", "0/shoes/"), on_cookie("a", "0/shoes?ad=1"), "/shoes/"),
-  )
-  input = json_lines(each([first, second], [second, first]))
-  with_tool(() => {
-    lines = run_command("--by page --merge-pages", input: input).stdout.lines()
-    expect lines.map(line => line.cut('\t').0).join(" ") == "page {name} total"
-  })
-}
-
-test "--merge-pages needs --by page, which is checked before any input is read" with scenarios {
-  options = each("", "--json", "--by day", "--by day --zone UTC")
-  file = each("laptop", "bad")
-  with_tool(() => {
-    result = run_command("{options} --merge-pages {file}")
-    expect result.exit_code == 2 and result.stdout == ""
-    expect result.stderr.contains("--merge-pages can only be used with --by page")
-  })
-}
-
 test "each table is the model's, for shuffled lines on both sides of midnight" with scenarios {
   set_time_limit(120s)
   (grouping, start, offset): (Str, Str, Duration?) = each(
@@ -1084,9 +702,6 @@ test "a merged table is the model's for shuffled lines, and keeps the total" wit
     expect rows_saved > 1000
   })
 }
-
-const sample: [u8] = embed "../sample.jsonl"
-const readme: [u8] = embed "../README.md"
 
 test "the README shows what the sample gives" with scenarios {
   options = each("", "--by day", "--by page")

@@ -40,6 +40,11 @@ pub fn one_view(time: Str, cookie: Str, page: Str = "/") -> Events {
   Events { views: [View { cookie, time: moment(time), page }] }
 }
 
+// A view of each page in turn, ten seconds apart and each on a cookie of its own.
+pub fn bounces_on(pages: [Str]) -> List<Events> {
+  List.filled_by(pages.size, at => one_view("{moment(morning) + 10s * at}", "c{at}", pages[at]))
+}
+
 pub fn combined(logs: [Events]) -> Events {
   Events { views: logs.flat_map(log => log.views), signs: logs.flat_map(log => log.signs) }
 }
