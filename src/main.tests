@@ -43,9 +43,10 @@ test "several files are read as one log, and so is standard input" with scenario
 }
 
 test "a missing file stops the run" with scenarios {
+  name = each("x", "missing.jsonl")
   with_tool(() => {
-    expect run_command("laptop x")
-      == CommandResult { exit_code: 2, stderr: "visits: \"x\": no such file or folder\n" }
+    expect run_command("laptop {name}")
+      == CommandResult { exit_code: 2, stderr: "visits: \"{name}\": no such file or folder\n" }
   })
 }
 

@@ -52,6 +52,67 @@ test "views with one reason share a line, unless they rest on different sign-ins
   })
 }
 
+test "a sitting with no sign-in goes to the cookie's account only if it has just one"
+    with scenarios {
+  input = json_lines([
+    on_cookie("home", "0/a 100+ann 200/b"),
+    on_cookie("family", "1+bob 101/c 201+cy"),
+    on_cookie("kiosk", "102/d"),
+  ])
+  expected = """
+    Session 1: account ann
+      2027-01-04T09:00:00Z for 0s, 1 page view
+      entry /a
+      exit  /a
+      1 page view on home: the cookie's only account, first seen at 2027-01-04T10:40:00Z
+
+    Session 2: anonymous
+      2027-01-04T10:41:00Z for 0s, 1 page view
+      entry /c
+      exit  /c
+      1 page view on family: several accounts use the cookie, and none was seen in this sitting
+
+    Session 3: anonymous
+      2027-01-04T10:42:00Z for 0s, 1 page view
+      entry /d
+      exit  /d
+      1 page view on kiosk: nobody signed in
+
+    Session 4: account ann
+      2027-01-04T12:20:00Z for 0s, 1 page view
+      entry /b
+      exit  /b
+      1 page view on home: the cookie's only account, not signed out since 2027-01-04T10:40:00Z
+
+    4 page views in 4 sessions, and 0 page views by robots
+
+    """
+  with_tool(() => expect run_command("", input: input) == CommandResult { stdout: expected })
+}
+
+test "a session crosses devices, and only its views keep it going" with scenarios {
+  input =
+    json_lines([on_cookie("laptop", "0/a 0+ann"), on_cookie("phone", "29+ann 29:59/b 59:59/c")])
+  expected = """
+    Session 1: account ann
+      2027-01-04T09:00:00Z for 29m59s, 2 page views
+      entry /a
+      exit  /b
+      1 page view on laptop: signed in since 2027-01-04T09:00:00Z
+      1 page view on phone: signed in since 2027-01-04T09:29:00Z
+
+    Session 2: account ann
+      2027-01-04T09:59:59Z for 0s, 1 page view
+      entry /c
+      exit  /c
+      1 page view on phone: the cookie's only account, not signed out since 2027-01-04T09:29:00Z
+
+    3 page views in 2 sessions, and 0 page views by robots
+
+    """
+  with_tool(() => expect run_command("", input: input) == CommandResult { stdout: expected })
+}
+
 test "--pause sets the gap that ends a session" with scenarios {
   with_tool(() => {
     expect run_command("laptop --pause 2m").stdout.contains("\n2 page views in 2 sessions,")
@@ -67,9 +128,10 @@ test "a long pause is 30 minutes by default, to the microsecond" with scenarios 
   })
 }
 
-test "an empty log has no sessions" with scenarios {
+test "an empty or blank log has no sessions" with scenarios {
+  input = each("", "\n \t\r\n")
   with_tool(() => {
-    expect run_command("")
+    expect run_command("", input: input)
       == CommandResult { stdout: "0 page views in 0 sessions, and 0 page views by robots\n" }
   })
 }
@@ -157,5 +219,54 @@ test "--json gives anonymous sessions and robots" with scenarios {
   with_tool(() => {
     expect run_command("--json --robot-run 3", input: input)
       == CommandResult { stdout: "{session}\n{robot}\n" }
+  })
+}
+
+test "a robot's gaps may differ by a tenth of the shortest, up to 5 seconds" with scenarios {
+  input = json_lines([
+    on_cookie("a", "0/up 0:10/up 0:21/up"),
+    on_cookie("b", "0/up 0:10/up 0:22/up"),
+    on_cookie("c", "0/up 10/up 20:05/up"),
+    on_cookie("d", "0/up 10/up 20:06/up"),
+  ])
+  lines = [
+    [
+      `{"type":"session","account":null,"start":"2027-01-04T09:00:00Z","duration_seconds":22,`,
+      `"entry_page":"/up","exit_page":"/up","views":[`,
+      `{"time":"2027-01-04T09:00:00Z","cookie":"b","page":"/up",`,
+      `"reason":"no_sign_in","evidence_time":null},`,
+      `{"time":"2027-01-04T09:00:10Z","cookie":"b","page":"/up",`,
+      `"reason":"no_sign_in","evidence_time":null},`,
+      `{"time":"2027-01-04T09:00:22Z","cookie":"b","page":"/up",`,
+      `"reason":"no_sign_in","evidence_time":null}]}`,
+    ].join(""),
+    [
+      `{"type":"session","account":null,"start":"2027-01-04T09:00:00Z","duration_seconds":1206,`,
+      `"entry_page":"/up","exit_page":"/up","views":[`,
+      `{"time":"2027-01-04T09:00:00Z","cookie":"d","page":"/up",`,
+      `"reason":"no_sign_in","evidence_time":null},`,
+      `{"time":"2027-01-04T09:10:00Z","cookie":"d","page":"/up",`,
+      `"reason":"no_sign_in","evidence_time":null},`,
+      `{"time":"2027-01-04T09:20:06Z","cookie":"d","page":"/up",`,
+      `"reason":"no_sign_in","evidence_time":null}]}`,
+    ].join(""),
+    [
+      `{"type":"robot","cookie":"a","start":"2027-01-04T09:00:00Z","duration_seconds":21,`,
+      `"views":[`,
+      `{"time":"2027-01-04T09:00:00Z","page":"/up"},`,
+      `{"time":"2027-01-04T09:00:10Z","page":"/up"},`,
+      `{"time":"2027-01-04T09:00:21Z","page":"/up"}]}`,
+    ].join(""),
+    [
+      `{"type":"robot","cookie":"c","start":"2027-01-04T09:00:00Z","duration_seconds":1205,`,
+      `"views":[`,
+      `{"time":"2027-01-04T09:00:00Z","page":"/up"},`,
+      `{"time":"2027-01-04T09:10:00Z","page":"/up"},`,
+      `{"time":"2027-01-04T09:20:05Z","page":"/up"}]}`,
+    ].join(""),
+  ]
+  with_tool(() => {
+    expect run_command("--json --robot-run 3", input: input)
+      == CommandResult { stdout: "{lines.join("\n")}\n" }
   })
 }
