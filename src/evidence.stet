@@ -157,6 +157,31 @@ pub spec fn is_justified(held: HeldView, human_views: [View], signs: [Sign], pau
 // The rest are about every view that's justified, as `stitch` claims that all in a session are.
 // They say what must never go wrong without going by the table, so they'd catch a slip in it.
 
+// The evidence is on the view's cookie, and nobody signed in or out there between the two, except
+// that a sign-in outlasts other people's sign-outs.
+spec fn is_nearest(evidence: Sign, view: View, signs: [Sign]) -> Bool {
+  signs.has(evidence) and evidence.cookie == view.cookie and every other in signs {
+    other.cookie != view.cookie
+      or evidence.is_in
+        and evidence.time < other.time
+        and not other.is_in
+        and other.account != evidence.account
+      or not (evidence.time < other.time <= view.time or view.time < other.time < evidence.time)
+  }
+}
+
+// A join rests on the nearest sign before or after the view.
+pub proof fn join_rests_on_nearest_sign(
+  held: HeldView,
+  views: [View],
+  signs: [Sign],
+  pause: Pause,
+) {
+  require is_justified(held, views, signs, pause)
+
+  claim if held.holder is :known(_, evidence) { is_nearest(evidence, held.view, signs) }
+}
+
 // Browsing is joined to a later sign-in in its sitting, unless another account is seen in that
 // sitting by then.
 pub proof fn browsing_is_joined_to_sign_in(

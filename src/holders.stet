@@ -60,47 +60,6 @@ pub spec fn tells_people_apart(views: [HeldView], signs: [Sign]) -> Bool {
   }
 }
 
-// The sign is the last thing that anyone did to the view's cookie, less than a pause before it.
-spec fn is_freshly_signed_in(sign: Sign, view: View, signs: [Sign], pause: Pause) -> Bool {
-  sign.is_in
-    and sign.cookie == view.cookie
-    and 0s <= view.time - sign.time < pause
-    and every other in signs {
-      other == sign or other.cookie != view.cookie or not (sign.time <= other.time <= view.time)
-    }
-}
-
-// The evidence is on the view's cookie, and nobody signed in or out there between the two, except
-// that a sign-in outlasts other people's sign-outs.
-spec fn is_nearest(evidence: Sign, view: View, signs: [Sign]) -> Bool {
-  signs.has(evidence) and evidence.cookie == view.cookie and every other in signs {
-    other.cookie != view.cookie
-      or evidence.is_in
-        and evidence.time < other.time
-        and not other.is_in
-        and other.account != evidence.account
-      or not (evidence.time < other.time <= view.time or view.time < other.time < evidence.time)
-  }
-}
-
-// A join rests on the nearest sign before or after the view.
-spec fn is_backed(held: HeldView, signs: [Sign]) -> Bool {
-  if held.holder is :known(_, evidence) { is_nearest(evidence, held.view, signs) } else { true }
-}
-
-// What someone views just after signing in never goes to whoever uses the computer next.
-spec fn respects_sign_ins(held: HeldView, signs: [Sign], pause: Pause) -> Bool {
-  every sign in signs {
-    if is_freshly_signed_in(sign, held.view, signs, pause) {
-      held.holder == :known(:signed_in, sign) or held.holder == :unknown(:contested)
-    }
-  }
-}
-
-pub spec fn is_fair(held: HeldView, signs: [Sign], pause: Pause) -> Bool {
-  is_backed(held, signs) and respects_sign_ins(held, signs, pause)
-}
-
 // Returns, for each turn, the position of a sign-in that's still in force. One lasts until its own
 // account signs out, or there's a later sign-in.
 fn find_open_sign_ins(signs: [Sign]) -> List<Size?> {
@@ -140,40 +99,14 @@ type History { signs: List<Sign>, open_sign_ins: List<Size?>, sittings: Sittings
   }
   claim every sign in @signs { sign.cookie == @signs[0].cookie }
 
-// The history has just this cookie's signs, in order, and none is cut off from what soon follows
-// it.
-spec fn History.is_of(self, cookie: Id, signs: [Sign], pause: Pause) -> Bool {
-  (every sign in @signs { sign.cookie == cookie and signs.has(sign) })
-    and (every sign in signs { sign.cookie != cookie or @signs.has(sign) })
-    and (every i in 0..@signs.size {
-      every j in i..@signs.size { @signs[i].time <= @signs[j].time }
-    })
-    and every sign in @signs {
-      every start in @sittings.starts { sign.time >= start or start - sign.time >= pause }
-    }
-}
-
-spec fn History.is_turn_of(self, held: HeldView) -> Bool {
-  held.turn <= @signs.size
-    and every at, sign in @signs { (at < held.turn) == (sign.time <= held.view.time) }
-}
-
 fn History.new(views: [View], take signs: List<Sign>, pause: Pause) -> History {
   proved require signs.is_sorted(), every sign in signs { sign.cookie == signs[0].cookie }
 
   claim result.tells_of(Trail { signs: old signs, times: times_of(views, old signs), pause })
-  claim every sign in result.signs { (old signs).has(sign) }
-  claim every sign in old signs { result.signs.has(sign) }
-  claim result.signs.is_sorted()
-  claim every sign in result.signs {
-    every start in result.sittings.starts { sign.time >= start or start - sign.time >= pause }
-  }
 
   signs.dedup()
   times: List<Moment> = views.map(view => view.time) + signs.map(sign => sign.time)
-  prove every time in times { times_of(views, old signs).has(time) }
-  prove every time in times_of(views, old signs) { times.has(time) }
-  proof pauses.only_members_matter(times, times_of(views, old signs), pause)
+  proof duplicates_change_no_sitting(views, old signs, times, pause)
   is_shared = signs.any(sign => sign.account != signs[0].account)
   open_sign_ins = find_open_sign_ins(signs)
   History { signs, open_sign_ins, sittings: Sittings(times, pause), is_shared }
@@ -240,10 +173,6 @@ fn History.attribute(self, view: View) -> HeldView {
     holder_is_justified(self, view, result.turn, trail)
   }
 
-  claim every signs: List<Sign>, pause: Pause {
-    if @is_of(view.cookie, signs, pause) { is_fair(result, signs, pause) }
-  }
-
   // A view at the instant of a sign comes after it, as the page that it leads to does.
   turn = @signs.partition_point(sign => sign.time <= view.time)
   HeldView { view, holder: @holder(view, turn), turn }
@@ -258,12 +187,6 @@ fn History.attribute_all(self, views: [View]) -> List<HeldView> {
     }
   }
 
-  claim every signs: List<Sign>, pause: Pause {
-    every held in result {
-      if @is_of(held.view.cookie, signs, pause) { is_fair(held, signs, pause) }
-    }
-  }
-
   views.map(view => @attribute(view))
 }
 
@@ -272,7 +195,6 @@ pub fn attribute(views: [View], signs: [Sign], pause: Pause) -> List<HeldView> {
   require views.is_sorted(), signs.is_sorted()
 
   claim result.map(held => held.view) == views
-  claim every each in result { is_fair(each, signs, pause) }
   claim every each in result { is_justified(each, views, signs, pause) }
   claim tells_people_apart(result, signs)
 
@@ -282,7 +204,6 @@ pub fn attribute(views: [View], signs: [Sign], pause: Pause) -> List<HeldView> {
   proof events.cookies_are_whole(views)
   for at, on_cookie in cookies {
     invariant held.map(each => each.view) == cookies[..at].flat_map(chunk => chunk)
-    invariant every each in held { is_fair(each, signs, pause) }
     invariant every each in held { is_justified(each, views, signs, pause) }
     invariant tells_people_apart(held, signs)
     invariant every each in held {
@@ -294,18 +215,8 @@ pub fn attribute(views: [View], signs: [Sign], pause: Pause) -> List<HeldView> {
     prove identical(own_signs, signs.filter(sign => sign.cookie == cookie))
     proof filter_is_sorted(signs, cookie)
     history = History(on_cookie, own_signs, pause)
-    prove history.is_of(cookie, signs, pause)
-    prove every view in on_cookie { view.cookie == cookie }
-    prove history.tells_of(trail_of(cookie, views, signs, pause))
     attributed = history.attribute_all(on_cookie)
-    prove every each in attributed { is_justified(each, views, signs, pause) }
-    prove every each in attributed { each.view.cookie == cookie and history.is_turn_of(each) }
-    prove every a in attributed {
-      every b in attributed { (a.visitor() == b.visitor()) == is_same_person(a, b, signs) }
-    } by {
-      turns_tell_people_apart(history, a, b, signs, pause)
-    }
-
+    proof cookie_is_attributed(history, attributed, cookie, views, signs, pause)
     held.append(attributed)
   }
 

@@ -31,11 +31,6 @@ pub spec fn Sittings.are_of(self, times: [Moment], pause: Pause) -> Bool {
 }
 
 pub fn Sittings.new(take times: List<Moment>, pause: Pause) -> Sittings {
-  // No sitting starts soon after other activity.
-  claim every start in result.starts {
-    every time in old times { time >= start or start - time >= pause }
-  }
-
   claim result.are_of(old times, pause)
 
   times.sort()

@@ -1,7 +1,7 @@
 // The whole job, from events to sessions.
 import ./events { Events, Sign, View }
 import ./evidence { have_same_items, is_justified }
-import ./holders { is_same_person }
+import ./holders { HeldView, is_same_person }
 import ./stale { counted, is_stale }
 import ./pauses { Pause }
 import ./robots { Robot, RunLength, has_rhythm }
@@ -58,6 +58,16 @@ spec fn gives_true_reasons(visits: [Session], views: [View], signs: [Sign], rule
   }
 }
 
+// Sessions are cut by visitor, and that's the same as by person.
+proof fn visitors_are_people(visits: [Session], held: [HeldView], signs: [Sign], pause: Pause) {
+  require holders.tells_people_apart(held, signs), sessions.are_cut_only_at_pauses(visits, pause)
+  require every session in visits {
+    every each in session.views { held.has(each) }
+  }
+
+  claim counts_each_visit_once(visits, signs, pause)
+}
+
 fn stitch_sorted(views: [View], signs: [Sign], rules: Rules) -> Report {
   proved require signs.is_sorted()
 
@@ -67,9 +77,6 @@ fn stitch_sorted(views: [View], signs: [Sign], rules: Rules) -> Report {
   claim every session in result.sessions { sessions.is_unbroken(session.views, rules.pause) }
   claim counts_each_visit_once(result.sessions, signs, rules.pause)
   claim sessions.are_listed_by_start(result.sessions)
-  claim every session in result.sessions {
-    every each in session.views { holders.is_fair(each, signs, rules.pause) }
-  }
 
   // Robots go first, so that a page which refreshes itself can't link two people's sittings.
   traffic = robots.set_aside(views, rules.robot_run)
@@ -83,7 +90,10 @@ fn stitch_sorted(views: [View], signs: [Sign], rules: Rules) -> Report {
     evidence.only_members_matter(each, traffic.human, signs, human, signs, rules.pause)
   }
 
-  Report { sessions: sessions.cut(held, rules.pause), robots: traffic.robots }
+  spec uncut = held
+  visits = sessions.cut(held, rules.pause)
+  proof visitors_are_people(visits, uncut, signs, rules.pause)
+  Report { sessions: visits, robots: traffic.robots }
 }
 
 pub fn stitch(take log: Events, rules: Rules) -> Report {
@@ -111,12 +121,8 @@ pub fn stitch(take log: Events, rules: Rules) -> Report {
   claim sessions.are_listed_by_start(result.sessions)
 
   // Each view has the holder that the README's table gives it, and for the reason that's reported.
+  // evidence.stet proves from this that nobody is given views from someone else's turn.
   claim gives_true_reasons(result.sessions, old log.views, signs, rules)
-
-  // Nobody is given views from someone else's turn at a computer.
-  claim every session in result.sessions {
-    every held in session.views { holders.is_fair(held, signs, rules.pause) }
-  }
 
   // A log has only one sorted order, so the order of its lines is forgotten here.
   log.views.sort()

@@ -9,6 +9,11 @@ spec fn History.tells_of(self, trail: Trail) -> Bool {
     and @is_shared == trail.is_shared()
 }
 
+spec fn History.is_turn_of(self, held: HeldView) -> Bool {
+  held.turn <= @signs.size
+    and every at, sign in @signs { (at < held.turn) == (sign.time <= held.view.time) }
+}
+
 // The sign at this position is a sign-in, which none of the others before this turn has ended.
 spec fn is_open_at(signs: [Sign], at: Int, turn: Int) -> Bool {
   0 <= at < turn <= signs.size and signs[at].is_in and every later in at + 1..turn {
@@ -31,6 +36,20 @@ spec fn are_open_sign_ins(found: [Size?], signs: [Sign]) -> Bool {
   found.size == signs.size + 1 and every turn, each in found { is_open_sign_in(each, signs, turn) }
 }
 
+proof fn duplicates_change_no_sitting(views: [View], signs: [Sign], times: [Moment], pause: Pause) {
+  require identical(times, times_of(views, signs.deduped()))
+
+  claim evidence.have_same_items(times, times_of(views, signs))
+  claim every time: Moment {
+    pauses.follows_closely(time, times, pause)
+      == pauses.follows_closely(time, times_of(views, signs), pause)
+  }
+
+  evidence.times_are_kept(views, signs, views, signs.deduped())
+  evidence.times_are_kept(views, signs.deduped(), views, signs)
+  pauses.only_members_matter(times, times_of(views, signs), pause)
+}
+
 proof fn filter_is_sorted(signs: [Sign], cookie: Id) {
   require signs.is_sorted()
 
@@ -41,10 +60,12 @@ proof fn turns_tell_people_apart(
   history: History,
   a: HeldView,
   b: HeldView,
+  views: [View],
   signs: [Sign],
   pause: Pause,
 ) {
-  require history.is_of(a.view.cookie, signs, pause), a.view.cookie == b.view.cookie
+  require history.tells_of(trail_of(a.view.cookie, views, signs, pause))
+  require a.view.cookie == b.view.cookie
   require history.is_turn_of(a), history.is_turn_of(b)
 
   claim (a.visitor() == b.visitor()) == is_same_person(a, b, signs)
@@ -52,6 +73,29 @@ proof fn turns_tell_people_apart(
   if a.turn != b.turn {
     between = history.signs[min(a.turn, b.turn)]
     prove signs.has(between) and (between.time <= a.view.time) != (between.time <= b.view.time)
+  }
+}
+
+// What a cookie's history says of its views is true of them in the whole log.
+proof fn cookie_is_attributed(
+  history: History,
+  attributed: [HeldView],
+  cookie: Id,
+  views: [View],
+  signs: [Sign],
+  pause: Pause,
+) {
+  spec trail = trail_of(cookie, views, signs, pause)
+
+  require history.tells_of(trail)
+  require every held in attributed { held.view.cookie == cookie and history.is_turn_of(held) }
+  require every held in attributed { trail.justifies(held.holder, held.view.time) }
+
+  claim every held in attributed { is_justified(held, views, signs, pause) }
+  claim every a in attributed {
+    every b in attributed { (a.visitor() == b.visitor()) == is_same_person(a, b, signs) }
+  } by {
+    turns_tell_people_apart(history, a, b, views, signs, pause)
   }
 }
 
