@@ -14,7 +14,7 @@ data DayLine { day: Date, counts: Flat<Counts> }
 data PageLine { page: Text, counts: Flat<Counts> }
 
 fn row_line(row: Row) -> Line {
-  match row.label {
+  match row.name {
     :day(day) => :day(DayLine { day, counts: Flat(row.counts) })
     :page(page) => :page(PageLine { page, counts: Flat(row.counts) })
   }

@@ -14,30 +14,27 @@ part proofs/tables
 
 pub type Grouping = day(Zone) | page | merged_page
 
-// A row's name, or its key.
-pub type Label = day(Date) | page(Text)
+// What the views in a row have in common. It's only compared, and never shown.
+pub type RowKey = day(Date) | page(Text) | merged_page(Text)
 
-pub data Row { label: Label, counts: Counts }
+// What a row is called when it's printed.
+pub type RowName = day(Date) | page(Text)
+
+// Only the claims need a row's key, so it isn't stored.
+pub data Row { key: ProofOnly<RowKey>, name: RowName, counts: Counts }
 pub data Table { grouping: Grouping, rows: List<Row>, total: Counts }
 
-// What the views in a row have in common. It's also the row's label, unless pages are merged.
-fn key_of(view: View, grouping: Grouping) -> Label {
+fn key_of(view: View, grouping: Grouping) -> RowKey {
   match grouping {
     :day(clocks) => :day(days.date_of(view.time, clocks))
     :page => :page(view.page)
-    :merged_page => :page(pages.key_of(pages.path_of(view.page)))
+    :merged_page => :merged_page(pages.key_of(pages.path_of(view.page)))
   }
-}
-
-// The key that a row's label stands for.
-spec fn Row.key(self, grouping: Grouping) -> Label {
-  if grouping is :merged_page and @label is :page(path) { return :page(pages.key_of(path)) }
-  @label
 }
 
 // Days go earliest first. Pages go by most visits, and then by their bytes.
 fn Row.order(self) -> (Int, Str) {
-  match @label {
+  match @name {
     :day(date) => (date.day_number(), "")
     :page(page) => (-@counts.visits, page)
   }
@@ -60,70 +57,75 @@ spec fn add_up_to(rows: [Row], total: Counts) -> Bool {
     and rows.sum(row => row.counts.robot_views) == total.robot_views
 }
 
-spec fn is_earlier_in(row: Row, view: View, other: View) -> Bool {
-  key_of(view, :merged_page) == row.key(:merged_page) and view.time_order() < other.time_order()
+// What a row is called if this view is its first.
+spec fn name_from(view: View, grouping: Grouping) -> RowName {
+  match grouping {
+    :day(clocks) => :day(days.date_of(view.time, clocks))
+    :page => :page(view.page)
+    :merged_page => :page(pages.name_of(view.page))
+  }
 }
 
-// The merged row's name is this view's path, or / for an empty one, and it has no earlier view.
-spec fn names_row(first: View, row: Row, report: Report) -> Bool {
-  row.label == :page(pages.name_of(first.page))
-    and not marks.has_view(report, view => is_earlier_in(row, view, first))
+spec fn is_earlier_in(row: Row, view: View, other: View, grouping: Grouping) -> Bool {
+  key_of(view, grouping) == row.key and view.time_order() < other.time_order()
 }
 
-spec fn is_named_by_first(row: Row, report: Report) -> Bool {
-  marks.has_view(report, view => names_row(view, row, report))
+// The view is in the row and gives it its name, and the row has no earlier view.
+spec fn names_row(first: View, row: Row, report: Report, grouping: Grouping) -> Bool {
+  key_of(first, grouping) == row.key
+    and row.name == name_from(first, grouping)
+    and not marks.has_view(report, view => is_earlier_in(row, view, first, grouping))
 }
 
-// The earliest view names the row. If the first line did, shuffling the log could change a table.
-fn merged_label(views: [MarkedView]) -> Label {
-  claim is_first_path(result, views)
-
-  first = views.min_by(each => each.view.time_order()) else panic("a row has a view")
-  :page(pages.name_of(first.view.page))
+spec fn is_named_by_first(row: Row, report: Report, grouping: Grouping) -> Bool {
+  marks.has_view(report, view => names_row(view, row, report, grouping))
 }
 
-fn count_row(key: Label, views: [MarkedView], grouping: Grouping) -> Row {
-  proved require views.size > 0, every each in views { key_of(each.view, grouping) == key }
+// Only a merged row's views can disagree about its name. The earliest decides, since if the first
+// line did, shuffling the log could change a table.
+fn row_name(key: RowKey, views: [MarkedView]) -> RowName {
+  proved require views.size > 0
 
-  claim result.key(grouping) == key and result.counts.are_of(views)
-  claim if grouping is :merged_page { is_first_path(result.label, views) }
+  claim every grouping: Grouping {
+    if every each in views { key_of(each.view, grouping) == key } {
+      is_name_from_first(result, views, grouping)
+    }
+  }
 
-  Row {
-    label: if grouping is :merged_page { merged_label(views) } else { key },
-    counts: counts.count(views),
+  proof one_is_first(views)
+  match key {
+    :day(date) => :day(date)
+    :page(page) => :page(page)
+    :merged_page(_) => {
+      first = views.min_by(each => each.view.time_order()) else panic("a row has a view")
+      :page(pages.name_of(first.view.page))
+    }
   }
 }
 
 fn count_rows(views: [MarkedView], grouping: Grouping) -> List<Row> {
   claim are_rows_of(result, views, grouping)
-  claim if grouping is :merged_page { have_first_paths(result, views) }
+  claim have_names_from_first(result, views, grouping)
 
   groups = views.group_by(each => key_of(each.view, grouping))
-  prove every key, group in groups {
-    identical(group, views.filter(each => key_of(each.view, grouping) == key))
-  }
+  prove every key, group in groups { identical(group, views_in(key, views, grouping)) }
 
   var rows = List<Row>()
   rows.reserve(groups.size)
   for key, group in groups {
-    invariant rows.all_distinct(each => each.key(grouping))
-    invariant every done in rows { not _rest.has(done.key(grouping)) }
+    invariant rows.all_distinct(each => each.key)
+    invariant every done in rows { not _rest.has(done.key) }
     invariant every each in views {
       _rest.has(key_of(each.view, grouping))
-        or any done in rows { done.key(grouping) == key_of(each.view, grouping) }
+        or any done in rows { done.key == key_of(each.view, grouping) }
     }
 
-    invariant every done in rows {
-      done.counts.are_of(views.filter(each => key_of(each.view, grouping) == done.key(grouping)))
-    }
+    invariant every done in rows { done.counts.are_of(views_in(done.key, views, grouping)) }
+    invariant have_names_from_first(rows, views, grouping)
 
-    invariant if grouping is :merged_page { have_first_paths(rows, views) }
-
-    row = count_row(key, group, grouping)
-    prove identical(group, views.filter(each => key_of(each.view, grouping) == key))
-    prove if grouping is :merged_page { identical(group, merged_into(row, views)) }
-    prove if grouping is :merged_page { is_first_path(row.label, merged_into(row, views)) }
-    rows.push(row)
+    prove identical(group, views_in(key, views, grouping))
+    name = row_name(key, group)
+    rows.push(Row { key: proof_only(key), name, counts: counts.count(group) })
   }
 
   rows
@@ -145,24 +147,24 @@ pub fn tabulate(report: Report, pause: Pause, grouping: Grouping) -> Table {
   // Each row counts what the report has on its day or page, and the total counts all of it.
   claim if succeeds {
     every row in result.rows {
-      row.counts.agree_with(report, view => key_of(view, grouping) == row.key(grouping))
+      row.counts.agree_with(report, view => key_of(view, grouping) == row.key)
     }
   }
 
   claim if succeeds { result.total.agree_with(report, _ => true) }
 
   // No day or page has two rows, and no session or view is left out or counted twice.
-  claim if succeeds { result.rows.all_distinct(row => row.key(grouping)) }
+  claim if succeeds { result.rows.all_distinct(row => row.key) }
   claim if succeeds { add_up_to(result.rows, result.total) }
 
-  // A merged row has the spelling of its first view.
-  claim if succeeds and grouping is :merged_page {
-    every row in result.rows { is_named_by_first(row, report) }
+  // Each row is named by its first view, so a merged row has that view's spelling.
+  claim if succeeds {
+    every row in result.rows { is_named_by_first(row, report, grouping) }
   }
 
   // No merged row is left without a name.
   claim if succeeds and grouping is :merged_page {
-    every row in result.rows { row.label != :page("") }
+    every row in result.rows { row.name != :page("") }
   }
 
   views = marks.mark(report, pause)
@@ -177,20 +179,13 @@ pub fn tabulate(report: Report, pause: Pause, grouping: Grouping) -> Table {
   proof rows_add_up(rows, total, views, grouping)
   prove every row in rows {
     row.counts.reconcile()
-      and row.counts.agree_with(report, view => key_of(view, grouping) == row.key(grouping))
+      and row.counts.agree_with(report, view => key_of(view, grouping) == row.key)
   } by {
-    counts.row_is_true(
-      row.counts,
-      views,
-      report,
-      view => key_of(view, grouping) == row.key(grouping),
-    )
+    counts.row_is_true(row.counts, views, report, view => key_of(view, grouping) == row.key)
   }
 
-  prove every row in rows {
-    if grouping is :merged_page { is_named_by_first(row, report) }
-  } by {
-    if grouping is :merged_page { name_is_true(row, views, report) }
+  prove every row in rows { is_named_by_first(row, report, grouping) } by {
+    name_is_true(row, views, report, grouping)
   }
 
   rows.sort_by(row => row.order())

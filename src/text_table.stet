@@ -2,7 +2,7 @@
 import io
 import printf
 import ./counts { Counts }
-import ./tables { Grouping, Label, Table }
+import ./tables { Grouping, RowName, Table }
 
 // Each column's name, and its value in a row.
 fn cells(counts: Counts) -> List<(Str, Int?)> {
@@ -27,8 +27,8 @@ table heading(grouping: Grouping) -> Str {
   :page or :merged_page => "page"
 }
 
-fn label_text(label: Label) -> Text {
-  match label {
+fn name_text(name: RowName) -> Text {
+  match name {
     :day(date) => "{date}"
     // Visitors choose their own pages, which mustn't add a field or a line, or reach a terminal.
     :page(page) => printf.replace_control_chars(page)
@@ -44,16 +44,16 @@ fn value_text(value: Int?) -> Text {
   if value is some(number) { "{number}" } else { "-" }
 }
 
-fn line(label: Str, counts: Counts) -> Text {
+fn line(name: Str, counts: Counts) -> Text {
   // No row's name opens a quoted cell or a formula in a spreadsheet.
-  proved require label.get(0) is not some('"' | '=' | '+' | '-' | '@')
+  proved require name.get(0) is not some('"' | '=' | '+' | '-' | '@')
 
-  "{label}\t{cells(counts).map(((_, value)) => value_text(value)).join("\t")}\n"
+  "{name}\t{cells(counts).map(((_, value)) => value_text(value)).join("\t")}\n"
 }
 
 pub fn write(totals: Table, add: fn([u8]) fails io.Error) {
-  names = cells(totals.total).map(((name, _)) => name)
-  add("{heading(totals.grouping)}\t{names.join("\t")}\n")
-  for row in totals.rows { add(line(as_plain_cell(label_text(row.label)), row.counts)) }
+  columns = cells(totals.total).map(((column, _)) => column)
+  add("{heading(totals.grouping)}\t{columns.join("\t")}\n")
+  for row in totals.rows { add(line(as_plain_cell(name_text(row.name)), row.counts)) }
   add(line("total", totals.total))
 }
