@@ -1,5 +1,6 @@
 // The input: page views, sign-ins and sign-outs, with one JSON object on each line.
 import json { Json }
+import system
 import time { max_millis, min_millis }
 
 // What a server writes for a cookie or an account that's missing.
@@ -36,24 +37,23 @@ fn SignLine.sign(take self, is_in: Bool) -> Sign {
   Sign { cookie: @cookie, time: @time, is_in, account: @account }
 }
 
-fn decode_line(line: Str) -> Line {
-  json.decode<Line>(line) catch e {
-    // For a numeric time, the library tells the programmer to use another type.
-    if "{e.reason}".contains("time.UnixSeconds") {
-      fail json.Error {
-        ..e,
-        reason: "must be a string in RFC 3339 form, such as 2026-01-02T03:04:05Z",
-      }
-    }
-
-    fail e
+// Puts the JSON library's error in a user's terms.
+fn reworded(take problem: json.Error) -> json.Error {
+  // For a numeric time, the library tells the programmer to use another type.
+  if "{problem.reason}".contains("time.UnixSeconds") {
+    problem.reason = "must be a string in RFC 3339 form, such as 2026-01-02T03:04:05Z"
   }
+
+  // It would also hide some fields' names as *, and leave a name's JSON escapes in it.
+  field = json.unquote("\"{problem.path}\"") else problem.path
+  problem.with_logged_path(system.unquoted_line(field))
 }
 
 // Adds the event on a line, unless the line is blank. Bytes that aren't UTF-8 are read as U+FFFD.
 pub fn Events.add_line(edit self, line: [u8]) {
   if line.trim().is_empty() { return }
-  match decode_line(line.utf8_lossy()) {
+  event = json.decode<Line>(line.utf8_lossy()) catch e { fail reworded(e) }
+  match event {
     :view(view) => @views.push(view)
     :sign_in(fields) => @signs.push(fields.sign(is_in: true))
     :sign_out(fields) => @signs.push(fields.sign(is_in: false))

@@ -50,12 +50,6 @@ fn Options.grouping(self) -> Grouping? {
 
 type Failure = invalid_line(Text) | read_failed(Text)
 
-// The library would hide some fields' names as *, and leave a name's JSON escapes in it.
-fn describe(problem: json.Error) -> Text {
-  field = json.unquote("\"{problem.path}\"") else problem.path
-  "{problem.with_logged_path(system.unquoted_line(field))}"
-}
-
 // Adds the events in a file, or in standard input if there's none.
 fn read_into(edit log: Events, file: cli.File?) {
   var line_number = 0
@@ -65,8 +59,7 @@ fn read_into(edit log: Events, file: cli.File?) {
   }) catch e {
     name = file?.text() else "standard input"
     match e {
-      json.Error(problem) =>
-        fail Failure.invalid_line("{name}, line {line_number}: {describe(problem)}")
+      json.Error(problem) => fail Failure.invalid_line("{name}, line {line_number}: {problem}")
       io.Error(problem) => fail Failure.read_failed("{problem}")
     }
   }
