@@ -76,27 +76,21 @@ fn report_error(exit_code: u8, message: Str) -> u8 {
   io.report(exit_code, "visits: {system.unquoted_line(message)}")
 }
 
-fn report_lost_output(error: io.Error) -> u8 {
-  report_error(3, "the output is incomplete: {error}")
+// Sends what `write` adds to standard output, and returns the exit code.
+fn print(write: fn(fn([u8]) fails io.Error) fails io.Error) -> u8 {
+  io.with_stdout(write) catch e { return report_error(3, "the output is incomplete: {e}") }
+  0
 }
 
 // `cli` would print this itself, but would exit with 101 if it couldn't.
 fn print_help(lines: [LogLine]) -> u8 {
-  io.with_stdout(add => for line in lines { add("{line}\n") }) catch e {
-    return report_lost_output(e)
-  }
-
-  0
+  print(add => for line in lines { add("{line}\n") })
 }
 
 fn print_report(report: Report, options: Options) -> u8 {
-  io.with_stdout(add => {
+  print(add => {
     if options.json { json_report.write(report, add) } else { text_report.write(report, add) }
-  }) catch e {
-    return report_lost_output(e)
-  }
-
-  0
+  })
 }
 
 fn print_table(report: Report, grouping: Grouping, options: Options) -> u8 {
@@ -104,13 +98,9 @@ fn print_table(report: Report, grouping: Grouping, options: Options) -> u8 {
     return report_error(1, "{e}")
   }
 
-  io.with_stdout(add => {
+  print(add => {
     if options.json { json_table.write(totals, add) } else { text_table.write(totals, add) }
-  }) catch e {
-    return report_lost_output(e)
-  }
-
-  0
+  })
 }
 
 fn main() -> u8 {
