@@ -1,6 +1,6 @@
 // The columns of a table.
 import json { Json }
-import ./events { Id, View }
+import ./events { View }
 import ./marks { MarkedView }
 import ./sessions { Session }
 import ./stitch { Report }
@@ -56,10 +56,6 @@ pub spec fn Counts.agree_with(self, report: Report, is_in_row: fn(View) -> Bool)
     and @robot_views == report.robots.sum(robot => robot.views.count(view => is_in_row(view)))
 }
 
-fn account_of(session: Session) -> Id? {
-  if session.visitor() is :account(name) { name } else { none }
-}
-
 fn mean_seconds(sessions: [read Session]) -> Int? {
   claim is_mean(result, sessions)
 
@@ -77,8 +73,8 @@ pub fn count(views: [MarkedView]) -> Counts {
   sessions = views.filter_map(each => each.entry_of)
   Counts {
     visits: sessions.size,
-    accounts: Set.of(sessions.filter_map(session => account_of(session))).size,
-    anonymous: sessions.count(session => account_of(session) is none),
+    accounts: Set.of(sessions.filter_map(session => session.account())).size,
+    anonymous: sessions.count(session => session.account() is none),
     bounces: sessions.count(session => session.views.size == 1),
     mean_seconds: mean_seconds(sessions),
     exits: views.count(each => each.is_exit),

@@ -55,7 +55,7 @@ fn session_view(held: HeldView) -> SessionView {
 
 fn session_line(session: Session) -> Line {
   :session(SessionLine {
-    account: if session.visitor() is :account(name) { name } else { none },
+    account: session.account(),
     start: Timestamp.of(session.entry().time),
     duration_seconds: session.duration(),
     entry_page: session.entry().page,

@@ -1,5 +1,5 @@
 // Cuts each visitor's page views into sessions.
-import ./events { View }
+import ./events { Id, View }
 import ./holders { HeldView, Visitor }
 import ./pauses { Pause, is_long_pause }
 
@@ -20,6 +20,11 @@ pub proof fn accounts_are_kept_apart(session: Session, a: HeldView, b: HeldView)
 }
 
 pub fn Session.visitor(self) -> Visitor { @views[0].visitor() }
+
+// Returns none for an anonymous session.
+pub fn Session.account(self) -> Id? {
+  if @visitor() is :account(name) { name } else { none }
+}
 
 pub fn Session.entry(self) -> read View {
   claim any held in @views { held.view == result }

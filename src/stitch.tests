@@ -6,7 +6,7 @@ import ./samples { combined, moment, morning, on_cookie, polling, random_log }
 // Gives each session's account, or ? if it has none, and its pages.
 fn outline(logs: [Events]) -> List<Text> {
   stitch(combined(logs), Rules { pause: 30m, robot_run: 10 }).sessions.map(session => {
-    name: Text = if session.visitor() is :account(account) { account } else { "?" }
+    name: Text = session.account() else "?"
     "{name} {session.views.map(held => held.view.page).join(" ")}"
   })
 }
@@ -48,7 +48,7 @@ test "a robot's view just after a sign-out is still set aside" {
 }
 
 fn placed(held: HeldView, session: Session) -> Placed {
-  account: Text? = if session.visitor() is :account(name) { name } else { none }
+  account: Text? = session.account()
   match held.holder {
     :known(reason, evidence) => {
       Placed { view: held.view, account, reason: reason.name, evidence_time: evidence.time }
