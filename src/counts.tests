@@ -19,7 +19,7 @@ test "an account is counted once, however many visits it makes" {
   expect (counts.visits, counts.accounts, counts.anonymous, counts.bounces) == (4, 1, 2, 3)
 }
 
-test "a repeated view is another view, so it's no bounce, but it's just one exit" {
+test "a duplicate view is another view, so it's no bounce, but it's just one exit" {
   counts = total([on_cookie("c", "0/ 0/")])
   expect (counts.views, counts.bounces, counts.exits, counts.by_cookie) == (2, 0, 1, 1)
 }

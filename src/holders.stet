@@ -91,7 +91,7 @@ fn find_open_sign_ins(signs: [Sign]) -> List<Size?> {
   found
 }
 
-// What's known about one cookie. Its signs are in order, with no repeats.
+// What's known about one cookie. Its signs are in order, with no duplicates.
 type History { signs: List<Sign>, open_sign_ins: List<Size?>, sittings: Sittings, is_shared: Bool }
   claim are_open_sign_ins(@open_sign_ins, @signs)
   claim every j in 0..@signs.size {

@@ -39,7 +39,7 @@ test "browsing between two people's turns is neither's" {
   expect holders("0+ann 1/ 2-bob") == "contested"
 }
 
-test "a tie between two accounts settles nothing, but a repeated line isn't a tie" {
+test "a tie between two accounts settles nothing, but a duplicate line isn't a tie" {
   expect holders("0/ 1+ann 1+bob 2/ 3+bob 4/") == "contested, contested, bob signed_in"
   expect holders("0-ann 0-bob 1/ 2+bob") == "contested"
   expect holders("0/ 1+ann 1+ann 2/") == "ann before_sign_in, ann signed_in"
@@ -60,7 +60,7 @@ test "nothing is joined across a long pause on a cookie that two accounts use" {
   expect holders("0-bob 100+ann 200/") == "shared_cookie"
 }
 
-test "a sign-out ends the account's hold, until a sitting in which it's seen again" {
+test "a sign-out ends the account's hold, until a sitting in which it signs in again" {
   expect holders("0+ann 1-ann 1/ 1:06/ 100/ 200/ 201+ann")
     == "ann after_sign_out, signed_out, signed_out, ann before_sign_in"
 }

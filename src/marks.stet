@@ -16,7 +16,7 @@ pub data MarkedView {
   begins_cookie_visit: Bool = false,
 }
 
-// A session's entry goes before its repeats, so that just one copy of a view begins anything.
+// A session's entry goes before its duplicates, so that just one copy of a view begins anything.
 fn MarkedView.cookie_order(self) -> (read View, Bool) { (@view, @entry_of is none) }
 
 fn mark_session(session: Session) -> List<MarkedView> {

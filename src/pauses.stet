@@ -72,7 +72,7 @@ pub proof fn sittings_end_at_pauses(a: Moment, b: Moment, times: [Moment], pause
   }
 }
 
-// Repeating or reordering the times changes no sitting.
+// Duplicating or reordering the times changes no sitting.
 pub proof fn only_members_matter(a: [Moment], b: [Moment], pause: Pause) {
   require every time in a { b.has(time) }, every time in b { a.has(time) }
 

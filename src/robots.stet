@@ -138,35 +138,35 @@ fn sliding_minimums(values: [Duration], width: Int) -> List<Duration> {
 }
 
 // Says, for each beat, whether it's among `run_length` in a row that are regular.
-fn mark_regular(beats: [Moment], run_length: RunLength) -> List<Bool> {
+fn find_regular_beats(beats: [Moment], run_length: RunLength) -> List<Bool> {
   proved require beats.is_sorted()
 
   claim result.size == beats.size
-  claim every at, mark in result { mark == is_in_even_run(at, beats, run_length) }
+  claim every at, is_in_run in result { is_in_run == is_in_even_run(at, beats, run_length) }
 
-  var marks = List.filled(beats.size, false), marked_until = 0
-  if beats.size < run_length { return marks }
+  var in_run = List.filled(beats.size, false), filled_until = 0
+  if beats.size < run_length { return in_run }
 
   gaps = List.filled_by(beats.size - 1, at => beats[at + 1] - beats[at])
   shortest = sliding_minimums(gaps, run_length - 1)
   longest = sliding_minimums(gaps.map(gap => -gap), run_length - 1).map(gap => -gap)
   for start in 0..shortest.size {
-    invariant marks.size == beats.size and marked_until <= min(start + run_length, beats.size)
-    invariant every at in start..marked_until { marks[at] }
-    invariant every at, mark in marks {
-      mark == any earlier in 0..start {
+    invariant in_run.size == beats.size and filled_until <= min(start + run_length, beats.size)
+    invariant every at in start..filled_until { in_run[at] }
+    invariant every at, is_in_run in in_run {
+      is_in_run == any earlier in 0..start {
         earlier <= at < earlier + run_length and is_even_run(beats, earlier, run_length)
       }
     }
 
     prove is_regular(shortest[start], longest[start]) == is_even_run(beats, start, run_length)
     if is_regular(shortest[start], longest[start]) {
-      marks[max(start, marked_until)..start + run_length].fill(true)
-      marked_until = start + run_length
+      in_run[max(start, filled_until)..start + run_length].fill(true)
+      filled_until = start + run_length
     }
   }
 
-  marks
+  in_run
 }
 
 fn find_beat(time: Moment, beats: [Moment]) -> Int {
@@ -176,7 +176,7 @@ fn find_beat(time: Moment, beats: [Moment]) -> Int {
 }
 
 // Says, for each of one cookie's views, whether it's a robot's.
-fn mark_views(views: [View], run_length: RunLength) -> List<Bool> {
+fn find_robot_views(views: [View], run_length: RunLength) -> List<Bool> {
   proved require views.is_sorted(), every view in views { view.cookie == views[0].cookie }
 
   claim result.size == views.size
@@ -188,8 +188,8 @@ fn mark_views(views: [View], run_length: RunLength) -> List<Bool> {
 
   var beats: List<Moment> = views.map(view => view.time)
   beats.dedup()
-  marks = mark_regular(beats, run_length)
-  is_robot = views.map(view => marks[find_beat(view.time, beats)])
+  in_run = find_regular_beats(beats, run_length)
+  is_robot = views.map(view => in_run[find_beat(view.time, beats)])
   prove every log: List<View> {
     if are_a_cookie_of(views, log) {
       every at, view in views { is_robot[at] == has_rhythm(view, log, run_length) }
@@ -222,7 +222,7 @@ fn Traffic.add_cookie(edit self, views: [View], run_length: RunLength) {
   claim every view in @human { (old @human).has(view) or views.has(view) }
   claim if stay_sorted(old @human, views) { @human.is_sorted() }
 
-  is_robot = mark_views(views, run_length)
+  is_robot = find_robot_views(views, run_length)
   var start = 0
   for at in 0..views.size {
     invariant start <= at and (at < views.size or start == at)

@@ -64,7 +64,8 @@ test "a line with two types is refused, and the field is named" with scenarios {
   })
 }
 
-test "the message names whichever field is repeated, missing or of the wrong type" with scenarios {
+test "the message names whichever field is given twice, missing or of the wrong type"
+    with scenarios {
   (kind, last) = each(("view", "page"), ("sign_in", "account"), ("sign_out", "account"))
   fields = [("type", kind), ("time", "2027-01-04T09:00:00Z"), ("cookie", "pc"), (last, "x")]
   members = fields.map(((name, value)) => "\"{name}\":\"{value}\"")

@@ -24,7 +24,7 @@ proof fn same_events_same_verdict(a: Trail, b: Trail, holder: Holder, time: Mome
   prove a.is_contested(time) == b.is_contested(time)
 }
 
-// Repeating or reordering events changes no view's holder.
+// Duplicating or reordering events changes no view's holder.
 pub proof fn only_members_matter(
   held: HeldView,
   views: [View],
