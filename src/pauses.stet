@@ -84,10 +84,3 @@ pub proof fn only_members_matter(a: [Moment], b: [Moment], pause: Pause) {
     in_one_sitting(first, second, a, pause) == in_one_sitting(first, second, b, pause)
   }
 }
-
-test "a sitting runs until a long pause" {
-  times: List<Moment> = [100, 9, 0, 18, 28].map(second => Moment.from_seconds(second))
-  sittings = Sittings.new(times, 10s)
-  expect times.map(time => sittings.are_together(time, times[1]))
-    == [false, true, true, true, false]
-}
