@@ -50,7 +50,6 @@ pub fn Sittings.new(take times: List<Moment>, pause: Pause) -> Sittings {
 
 // Says whether two of the times that were passed to `new` are in one sitting.
 pub fn Sittings.are_together(self, a: Moment, b: Moment) -> Bool {
-  claim if a <= b and every start in @starts { start <= a or start > b } { result }
   claim result == every start in @starts { (start <= a) == (start <= b) }
 
   @starts.partition_point(start => start <= a) == @starts.partition_point(start => start <= b)
