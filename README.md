@@ -1,14 +1,30 @@
 # Visits Across Devices
 
-`visits` stitches page views into visitor sessions. It joins anonymous browsing to a later sign-in,
-follows an account across devices, keeps apart people who share a computer, and sets robots aside.
+`visits` is a command for a web team whose visit counts are too high, because one customer shows up
+under several cookies. It reads a site's log of page views, sign-ins and sign-outs, and works out who
+held each cookie when. Then it prints each person's visits, which it calls sessions, with their entry
+page, exit page and duration, and the reason for every join.
+
+It joins anonymous browsing to a later sign-in, and follows an account from one device to another. It
+keeps apart people who share a computer, and sets aside traffic that has a robot's regular rhythm. It
+can also total the visits by day or by page, and show why they differ from a count by cookie.
 
 ## Running it
+
+The log has one JSON object on each line, and the lines can be in any order. There are three kinds:
+
+    {"type":"view","time":"2027-01-04T09:00:00Z","cookie":"laptop","page":"/"}
+    {"type":"sign_in","time":"2027-01-04T09:03:00Z","cookie":"laptop","account":"ann"}
+    {"type":"sign_out","time":"2027-01-04T09:05:00Z","cookie":"laptop","account":"ann"}
+
+The file sample.jsonl is such a log. In it, Ann shops on a laptop and pays on her phone, Bob takes over
+the laptop, and a monitor checks the site every five minutes. Build the program in this folder, and run
+it on that file:
 
     stet build -o tmp/visits
     tmp/visits sample.jsonl
 
-prints
+It prints this report:
 
 ```
 Session 1: account ann
@@ -54,11 +70,27 @@ can't read. With `--zone`, it also exits with 1 for a view whose date there is o
 9999, and gives its time. In all these cases it prints no report or table. The whole log is held in
 memory: 2.4 million lines took 5 to 8 seconds and 1.4 GB, and a table took about a fifth longer.
 
+## What the input may hold
+
+Times are strings in RFC 3339 form, with any offset, and must be in the years 0 to 9999. Sign-outs are
+optional, but help to tell people apart. Other fields are ignored.
+
+A line is invalid if its cookie or account is empty, exactly `-`, or only spaces and tabs, since
+everyone who had it would be taken for one visitor. Other stand-ins, such as `null`, aren't
+recognized, so take those lines out first. Nothing is trimmed, and a page may be anything.
+
+Each sequence of bytes that isn't UTF-8 is read as U+FFFD (`�`), and so is half of a surrogate pair,
+such as `\ud83d`. In an ignored field's string that changes nothing, and in a cookie or an account it
+makes the line invalid. A page keeps it, so pages that differ only in damaged characters, including
+halves of surrogate pairs, can share a row of a table. A file in UTF-16 is refused.
+
 ## Totals by day or page
+
+To get a table with a row for each day, add `--by day`:
 
     tmp/visits --by day sample.jsonl
 
-prints, with one tab between fields,
+It prints this, with one tab between fields:
 
 ```
 day	visits	accounts	anonymous	bounces	mean_seconds	exits	views	robot_views	by_cookie	less_robots	less_joined	plus_split
@@ -67,7 +99,8 @@ total	3	2	1	2	370	3	7	10	3	1	1	2
 ```
 
 So a count by cookie finds 3 visits here. One is a robot's, and one only continues Ann's visit on her
-phone. But the laptop's one hides 2 more, which makes 3 − 1 − 1 + 2 = 3 visits. `--by page` prints
+phone. But the laptop's one hides 2 more, which makes 3 − 1 − 1 + 2 = 3 visits. With `--by page`,
+the table is this:
 
 ```
 page	visits	accounts	anonymous	bounces	mean_seconds	exits	views	robot_views	by_cookie	less_robots	less_joined	plus_split
@@ -120,9 +153,10 @@ newer Stet.
 
 ### One row for a page
 
-    tmp/visits --by page --merge-pages sample.jsonl
+To count addresses such as `/Shoes?gclid=1`, `/shoes/#sizes` and `/SHOES` in one row, add
+`--merge-pages`:
 
-counts addresses such as `/Shoes?gclid=1`, `/shoes/#sizes` and `/SHOES` in one row.
+    tmp/visits --by page --merge-pages sample.jsonl
 
 - A page's *path* is all that comes before its first `?` or `#`, and may be empty. Two views share a
   row when their paths differ only in the case of the letters A to Z, in slashes at the end, or in both.
@@ -137,24 +171,6 @@ counts addresses such as `/Shoes?gclid=1`, `/shoes/#sizes` and `/SHOES` in one r
 
 Only the rows change. The sessions, robots, cookie visits and `total` are the same, and two views of
 one page still aren't a bounce. Without `--by page`, the option is refused with exit code 2.
-
-## Input
-
-Each line is a JSON object, and the lines can be in any order. Times are strings in RFC 3339 form,
-with any offset. Sign-outs are optional, but help to tell people apart. Other fields are ignored.
-
-    {"type":"view","time":"2027-01-04T09:00:00Z","cookie":"laptop","page":"/"}
-    {"type":"sign_in","time":"2027-01-04T09:03:00Z","cookie":"laptop","account":"ann"}
-    {"type":"sign_out","time":"2027-01-04T09:05:00Z","cookie":"laptop","account":"ann"}
-
-A line is invalid if its cookie or account is empty, exactly `-`, or only spaces and tabs, since
-everyone who had it would be taken for one visitor. Other stand-ins, such as `null`, aren't
-recognized, so take those lines out first. Nothing is trimmed, and a page may be anything.
-
-Each sequence of bytes that isn't UTF-8 is read as U+FFFD (`�`), and so is half of a surrogate pair,
-such as `\ud83d`. In an ignored field's string that changes nothing, and in a cookie or an account it
-makes the line invalid. A page keeps it, so pages that differ only in damaged characters, including
-halves of surrogate pairs, can share a row. A file in UTF-16 is refused.
 
 ## How it decides
 
@@ -172,8 +188,8 @@ signed in at or after that earlier sign-out's instant. The line of a late or a r
 valid, but it's otherwise ignored, and "sign-out" below means any other.
 
 **Who held the cookie.** A *sitting* is a run of the remaining events on one cookie with no long
-pause. Each view gets the first reason that fits. `--json` gives the reason's name, and for a join,
-the time of the sign-in or sign-out that it rests on.
+pause, which is a gap of `--pause` or more. Each view gets the first reason that fits. `--json` gives
+the reason's name, and for a join, the time of the sign-in or sign-out that it rests on.
 
 | Reason | When | Goes to |
 |-|-|-|
@@ -190,7 +206,7 @@ the time of the sign-in or sign-out that it rests on.
 
 **Sessions.** An account's views, from all of its cookies, are cut wherever two are a long pause
 apart. Anonymous views are cut in the same way for each cookie, and also at any sign-in or sign-out
-on it. A session's duration runs from its first view to its last.
+on it. Only views make a session or keep it going, and its duration runs from its first to its last.
 
 ## Limits
 
