@@ -114,8 +114,10 @@ page	visits	accounts	anonymous	bounces	mean_seconds	exits	views	robot_views	by_c
 total	3	2	1	2	370	3	7	10	3	1	1	2
 ```
 
-The whole log is stitched first, so nothing is cut at midnight. **A day's row is only complete if the
-neighboring days' logs are given too,** since a visit may begin the day before or end the day after.
+The whole log is stitched first, so nothing is cut at midnight. **For a day's row, give the
+neighboring days' logs too,** since a visit may begin the day before or end the day after. **A longer
+log can still change the row.** For example, a sign-in from weeks ago can make a sign-out late, and a
+daily monitor is only recognized after ten days.
 
 Each page view, robots' included, is in the row of its date or its page. There are no other rows but
 the last, `total`, which treats the whole log as one row. So it counts each account once, and its mean
@@ -212,21 +214,35 @@ on it. Only views make a session or keep it going, and its duration runs from it
 
 A log can't settle these, so the rules have to guess.
 
-- **Whose browsing it was before a change of accounts.** If Ann is still signed in, the pages that Bob
-  views before he signs in go to her. After a long pause they go to Bob, even if Ann was the one
-  browsing. But if the site logs Ann's sign-out just before Bob's sign-in, or at the same instant, it
-  isn't late, and they go to Ann.
-- **Guests on a one-account cookie.** A guest who never signs in is taken for the cookie's only
-  account, however long before or after its sign-in, up to a sign-out.
-- **Anonymous sittings on a shared cookie.** Once a second account has used a cookie, at any time in
-  the log, Ann's sittings there are anonymous unless she signs in or out in them. That can add visits.
-- **Robots that are missed.** A rhythm doesn't allow for bursts or for rounded times. A monitor that
-  fetches two pages 0.2s apart each minute is taken for a person. So is one that polls every 2.5s, in
-  a log of whole seconds, and one that keeps no cookie.
-- **People who are taken for robots.** In a log of whole seconds, someone who views a page in each of
-  ten seconds in a row has those views set aside.
-- **Overlapping files.** A file that's named twice, or two that overlap, count those views twice,
-  with no warning.
+**Whose views they are**
+- If Ann is still signed in, the pages that Bob views before he signs in go to her. After a long pause
+  they go to Bob, even if Ann was the one browsing. But if the site logs Ann's sign-out just before
+  Bob's sign-in, or at the same instant, it isn't late, and they go to Ann.
+- A guest who never signs in is taken for the cookie's only account, however long before or after its
+  sign-in, up to a sign-out.
+- Once a second account has used a cookie, at any time in the log, Ann's sittings there are anonymous
+  unless she signs in or out in them. That can add visits.
+- `ann@x` and `Ann@x` are two accounts.
+
+**Sign-ins that expire or are missing**
+- A sign-in from before the log starts, or an account's own older sign-in, can split a visit when it
+  expires and the server logs a sign-out.
+- If the log misses a second sign-in, its sign-out is a repeat, so that visit isn't joined.
+
+**Robots**
+- A monitor is missed if its gaps vary by over 5 seconds, or its runs are shorter than `--robot-run`.
+  So is one that keeps no cookie, or that comes in bursts, such as two pages 0.2s apart each minute.
+- A page that refreshes itself is taken for a robot. That can split a visit, or take a click with it
+  if the click falls when a refresh was due.
+
+**Logs of whole seconds**
+- Signing in and out in one whole second leaves the account signed in.
+- A redirect in the same whole second can take the entry, since the page that sorts first gets it.
+- A monitor that polls every 2.5s is missed, since its gaps look uneven.
+- Someone who views a page in each of ten seconds in a row has those views set aside as a robot's.
+
+**Overlapping files**
+- A file that's named twice, or two that overlap, count those views twice, with no warning.
 
 ## What's proved, and what's tested
 
