@@ -244,12 +244,13 @@ A log can't settle these, so the rules have to guess.
 **Overlapping files**
 - A file that's named twice, or two that overlap, count those views twice, with no warning.
 
-## What's proved, and what's tested
+## What's proved
 
 The proofs cover two steps, and one rule about printing a table's names. `stitch`, in src/stitch.stet,
 goes from the events that were read to the sessions and robots that are handed to the printer.
 `tabulate`, in src/tables.stet, goes from those to a table's rows. They hold for every log, `--pause`,
-`--robot-run`, `--by` and `--zone`, with or without `--merge-pages`.
+`--robot-run`, `--by` and `--zone`, with or without `--merge-pages`. They show that the rules are
+followed, and not that they name the person at the keyboard.
 
 **The whole log**
 - Stitching always ends, and never crashes unless memory runs out.
@@ -294,35 +295,45 @@ account is *seen* when it signs in or out.
 
 **Tables**
 - Making one never crashes unless memory runs out, and is refused exactly when a view's date in the
-  zone is out of range. Working out a date, and whether it's in range, is only tested.
+  zone is found to be out of range.
 - In every row and in the total, `visits` = `by_cookie` − `less_robots` − `less_joined` + `plus_split`.
-  That each of those four numbers is right by itself is only tested.
 - `visits`, `anonymous`, `bounces`, `mean_seconds`, `exits`, `views` and `robot_views` are what the
   report's sessions and robots give for that row, or for the whole log in the total.
-- No day or page has two rows, and the rows' `visits`, `views` and `robot_views` add up to the total's.
-  So no session or view is left out, or counted twice. That it's in the right row is only tested,
-  except with `--merge-pages`.
+- No day or page has two rows, every row has a view, and the rows' `visits`, `views` and `robot_views`
+  add up to the total's. So no session or view is left out, or counted twice.
 - The order of the events doesn't change a table, and nor does adding a late or a repeat sign-out.
 - With `--merge-pages`, two views share a row exactly when their paths differ only in the case of A to
   Z or in slashes at the end. A row's name is the path of its earliest view, or `/` if that's empty, so
   it's never empty. The total is the same as without the option.
-- The name that's put at the start of a text row never begins with `"`, `=`, `+`, `-` or `@`. That no
-  other field begins with `"`, `=`, `+` or `@`, and no other name gets an apostrophe, is only tested.
+- The name that's put at the start of a text row never begins with `"`, `=`, `+`, `-` or `@`.
 
-These are only tested:
-- Reading the lines and the options, printing both reports, and the exit codes. The whole `--json`
-  output is compared with a plain model's on 300 random logs, and each reason's wording has an example.
-- That bytes which aren't UTF-8 change nothing in an ignored field, on thousands of short runs of them.
-- The order of views and sessions at one instant, and so which of those views is an entry or an exit,
-  or names a merged row. The models check this too.
-- Where one robot ends and the next begins, and the robots' order and durations, also by the model.
-- Printing a table, its `accounts` column, the rows' order, and that no row is empty. Whole tables are
-  compared with a plain model's on 300 random logs: by page, by merged page, by day in UTC and by day
-  in a zone. Daylight saving and the JSON form have examples.
-- That the built program recovers the true visits from a made-up log of 170,000 lines, prints the
-  same when it's shuffled, and gives the true tables.
+## What's only tested
 
-These are checked as the input is read: that a cookie or an account isn't empty, damaged or one of
-the stand-ins above, that a time is in the years 0 to 9999, and that the options are in range.
+**Reading and printing**
+- Reading the lines and the options, printing both reports, and the exit codes are tested. The whole
+  `--json` output is compared with a plain model's on 300 random logs, and each reason's wording has an
+  example.
+- Some rules are checked as the input is read: a cookie or an account isn't empty, damaged or one of
+  the stand-ins above, a time is in the years 0 to 9999, and the options are in range.
+- Thousands of short runs of bytes that aren't UTF-8 are tried in an ignored field, and change nothing.
 
-The proofs show that the rules are followed, and not that they name the person at the keyboard.
+**Sessions and robots**
+- The models check the order of views and sessions at one instant, and so which of those views is an
+  entry or an exit, or names a merged row.
+- They also check where one robot ends and the next begins, and the robots' order and durations.
+
+**Tables**
+
+Whole tables are compared with a plain model's on 300 random logs: by page, by merged page, by day in
+UTC and by day in a zone. Daylight saving, dates out of range, odd pages and the JSON form have
+examples. Nothing but those tests shows that:
+- A view's date is worked out rightly, and so is whether it's in range.
+- Without `--merge-pages`, each view is in the right row.
+- `accounts`, `by_cookie`, `less_robots`, `less_joined` and `plus_split` are each right by themselves.
+- The rows are in the right order, and are printed as described.
+- No other field of a text row begins with `"`, `=`, `+` or `@`, and no name gets an apostrophe that
+  it doesn't need.
+
+**The built program**
+- It recovers the true visits from a made-up log of 170,000 lines, prints the same when that's
+  shuffled, and gives the true tables.
