@@ -47,6 +47,8 @@ proof fn duplicates_change_no_sitting(views: [View], signs: [Sign], times: [Mome
 
   evidence.times_are_kept(views, signs, views, signs.deduped())
   evidence.times_are_kept(views, signs.deduped(), views, signs)
+
+  // The two lists have the same times, and sittings depend on nothing else.
   pauses.only_members_matter(times, times_of(views, signs), pause)
 }
 

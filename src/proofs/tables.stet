@@ -33,12 +33,6 @@ proof fn count_by_rows(
   if views.last() is some(last) {
     others = views[..views.size - 1]
     count_by_rows(rows, others, grouping, is_counted)
-    prove rows.sum(
-      row => views.count(each => key_of(each.view, grouping) == row.key and is_counted(each))
-    )
-      == rows.sum(
-        row => others.count(each => key_of(each.view, grouping) == row.key and is_counted(each))
-      ) + rows.count(row => row.key == key_of(last.view, grouping) and is_counted(last))
   }
 }
 
@@ -80,8 +74,6 @@ proof fn one_is_first(views: [MarkedView]) {
   claim any first in views { is_first(first, views) }
 
   if views.size > 1 { one_is_first(views[..views.size - 1]) }
-  prove is_first(views[views.size - 1], views)
-    or any first in views[..views.size - 1] { is_first(first, views) }
 }
 
 spec fn is_name_from_first(name: RowName, views: [MarkedView], grouping: Grouping) -> Bool {
